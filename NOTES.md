@@ -1,0 +1,18 @@
+# Notes
+
+## Open questions about the spec
+Each has the answer that the program follows until the owner says otherwise.
+
+- **What about a postponed match?** Scores that were added to an old week would change the handicaps, and perhaps the winners, of the weeks after it. So scores are refused while a match of an earlier week has none. The secretary moves a postponed match to the week in which it's bowled, and it uses that week's handicaps.
+- **Which total earns points?** Both each game's and the whole series', each with its own point value. Either value may be 0.
+- **Does an absent bowler get a handicap?** Yes, worked out from their average and not from their absentee score. Even a team that's all absent can win, since the spec has no forfeits.
+- **What if an average is above the base, or below the penalty?** The handicap is 0 in the first case, and the absentee score is 0 in the second. Neither is ever negative.
+
+## Rules that must always hold
+1. Adding new scores never changes who won an old match: a week's averages and handicaps come only from earlier weeks.
+2. My average is my pins divided by my games, with the fraction dropped. Until I've bowled a game, it's my starting average.
+3. My handicap is the league's percentage of what that average falls short of the base, with the fraction dropped again.
+4. When I'm absent, my team gets my average less the penalty, and nobody's average changes.
+5. The higher total, handicaps included, takes the points, and a tie splits them evenly. No point is lost or made up.
+6. The standings list every team once, with all the points that it won, and never below a team that won fewer.
+7. A missing, repeated or impossible score is reported, and never quietly decides a match.
