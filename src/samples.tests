@@ -1,0 +1,13 @@
+// Values that several modules' tests share.
+import ./league_rules { Rules }
+
+// 90% of 200, with 2 points for each game and 1 for the series.
+pub const usual_rules = Rules {
+  base: 200,
+  percentage: 90,
+  absent_penalty: 10,
+  game_points: 2,
+  series_points: 1,
+  games_per_match: 3,
+  bowlers_per_team: 1,
+}
