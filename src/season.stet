@@ -1,0 +1,135 @@
+// A season's teams, bowlers and matches. Teams and bowlers are known by their positions in its
+// lists.
+import ./bowler { Bowler, Game, Week, average_in, games_in, pins_in }
+import ./league_rules { Rules }
+import ./scoring { Entry, Outcome }
+
+// One bowler's games in one match.
+pub data Line { bowler: Size, games: List<Game> }
+
+pub data Lineup { team: Size, lines: List<Line> }
+pub data Match { week: Week, home: Lineup, away: Lineup }
+
+pub type Season {
+  pub readonly rules: Rules,
+  pub readonly teams: List<Text>,
+  pub readonly bowlers: List<Bowler>,
+  pub readonly matches: List<Match> = [],
+}
+
+pub fn Season.new(rules: Rules, take teams: List<Text>, take bowlers: List<Bowler>) -> Season {
+  Season { rules, teams, bowlers }
+}
+
+// The spec's terms, for claims: how many games a bowler really bowled in these lines, and their
+// pins.
+spec fn games_by(bowler: Int, lines: [Line]) -> Int {
+  lines.sum(line => if line.bowler == bowler {
+    line.games.count(game => game is :bowled(_))
+  } else {
+    0
+  })
+}
+
+spec fn pins_of(game: Game) -> Int {
+  if game is :bowled(pins) { pins } else { 0 }
+}
+
+spec fn pins_by(bowler: Int, lines: [Line]) -> Int {
+  lines.sum(line => if line.bowler == bowler { line.games.sum(game => pins_of(game)) } else { 0 })
+}
+
+// From `week` on, `after` has this many more games and pins than `before`. Earlier weeks are the
+// same.
+spec fn gained(before: Bowler, after: Bowler, week: Int, games: Int, pins: Int) -> Bool {
+  after.starting_average == before.starting_average and every through: Int {
+    games_in(after, through) == games_in(before, through) + if week <= through { games } else { 0 }
+      and pins_in(after, through)
+        == pins_in(before, through) + if week <= through { pins } else { 0 }
+  }
+}
+
+fn record_games(edit bowler: Bowler, week: Week, games: [Game]) {
+  claim gained(
+    old bowler,
+    bowler,
+    week,
+    games.count(game => game is :bowled(_)),
+    games.sum(game => pins_of(game)),
+  )
+
+  for game in games { bowler.record(week, game) }
+}
+
+fn record_lines(edit bowlers: List<Bowler>, week: Week, lines: [Line]) {
+  claim bowlers.size == (old bowlers).size
+  claim every at, after in bowlers {
+    gained((old bowlers)[at], after, week, games_by(at, lines), pins_by(at, lines))
+  }
+
+  for line in lines { record_games(edit bowlers[line.bowler], week, line.games) }
+}
+
+pub fn Season.add(edit self, played: Match) {
+  claim @matches == old @matches + [played], @rules == old @rules
+  claim @bowlers.size == (old @bowlers).size
+
+  // Each bowler gains just the games that they bowled in it, so no absentee score enters an
+  // average.
+  claim every at, after in @bowlers {
+    gained(
+      (old @bowlers)[at],
+      after,
+      played.week,
+      games_by(at, played.home.lines) + games_by(at, played.away.lines),
+      pins_by(at, played.home.lines) + pins_by(at, played.away.lines),
+    )
+  }
+
+  record_lines(edit @bowlers, played.week, played.home.lines)
+  record_lines(edit @bowlers, played.week, played.away.lines)
+  @matches.push(played)
+}
+
+// Pairs each line's games with the average that its bowler came into the week with.
+pub fn Season.entries(self, week: Week, lineup: Lineup) -> List<Entry> {
+  claim result.size == lineup.lines.size
+  claim every at, line in lineup.lines {
+    result[at].games == line.games
+      and result[at].average == average_in(@bowlers[line.bowler], week - 1)
+  }
+
+  lineup.lines.map(line => Entry {
+    average: @bowlers[line.bowler].average_after(week - 1),
+    games: line.games,
+  })
+}
+
+// Returns the home team's outcome, and then the away team's.
+pub fn Season.outcomes(self, played: Match) -> (Outcome, Outcome) {
+  spec home = @entries(played.week, played.home)
+  spec away = @entries(played.week, played.away)
+  claim scoring.is_right(result.0, @rules, home, away)
+  claim scoring.is_right(result.1, @rules, away, home)
+
+  scoring.score_match(
+    @rules,
+    @entries(played.week, played.home),
+    @entries(played.week, played.away),
+  )
+}
+
+// Adding a match changes no total and no point of a match of the same week or an earlier one.
+// Nothing calls this, which is here to be proved.
+pub fn new_scores_change_no_old_match(
+  edit season: Season,
+  old_match: Match,
+  new_match: Match,
+) -> Bool {
+  require old_match.week <= new_match.week
+  claim result
+
+  before = season.outcomes(old_match)
+  season.add(new_match)
+  season.outcomes(old_match) == before
+}
