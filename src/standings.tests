@@ -1,0 +1,40 @@
+import ./bowler { Bowler, Week }
+import ./league_rules { Score }
+import ./samples { usual_rules }
+import ./season { Line, Lineup, Match }
+
+// Each team has one bowler, whose position is the same as the team's.
+fn bowls(team: Size, pins: Score) -> Lineup {
+  Lineup { team, lines: [Line { bowler: team, games: List.filled(3, :bowled(pins)) }] }
+}
+
+fn season_of(matches: [(Week, Lineup, Lineup)]) -> Season {
+  bowlers = List.filled_by(3, team => Bowler { name: "{team}", team, starting_average: 200 })
+  var league = Season.new(usual_rules, ["Aces", "Bears", "Cats"], bowlers)
+  for (week, home, away) in matches { league.add(Match { week, home, away }) }
+  league
+}
+
+test "the standings add up the weeks so far, and list a team that hasn't bowled" {
+  league = season_of([(1, bowls(0, 200), bowls(1, 210)), (2, bowls(2, 220), bowls(1, 220))])
+  expect standings_after(league, 1) == [
+    Standing { team: 1, won: 7, lost: 0, pins: 630 },
+    Standing { team: 0, won: 0, lost: 7, pins: 600 },
+    Standing { team: 2 },
+  ]
+  expect standings_after(league, 2) == [
+    Standing { team: 1, won: 10.5, lost: 3.5, pins: 1290 },
+    Standing { team: 2, won: 3.5, lost: 3.5, pins: 660 },
+    Standing { team: 0, won: 0, lost: 7, pins: 600 },
+  ]
+}
+
+test "pins break a tie on points, and teams that are level on both share a place" {
+  rows = rank(4, [
+    Standing { team: 0, won: 3, pins: 900 },
+    Standing { team: 1, won: 4, pins: 500 },
+    Standing { team: 2, won: 4, pins: 501 },
+    Standing { team: 3, won: 4, pins: 501 },
+  ])
+  expect rows.map(row => (row.place_in(rows), row.team)) == [(1, 2), (1, 3), (3, 1), (4, 0)]
+}
