@@ -11,3 +11,14 @@ pub const usual_rules = Rules {
   games_per_match: 3,
   bowlers_per_team: 1,
 }
+
+pub const usual_rules_file = """
+  rule,value
+  base,200
+  percentage,90
+  absent penalty,10
+  game points,2
+  series points,1
+  games per match,3
+  bowlers per team,1
+  """

@@ -1,0 +1,32 @@
+import ./samples { usual_rules, usual_rules_file }
+
+fn problem_after(right: Str, wrong: Str) -> Text {
+  _ = read(usual_rules_file.replace(right, wrong)) catch e { return e.describe() }
+  "no problem"
+}
+
+test "each rule is read" { expect read(usual_rules_file) == usual_rules }
+
+test "a percentage may have a sign, and it and the points may have decimals" {
+  text = usual_rules_file.replace("90", "87.5%").replace("series points,1", "Series Points,0.5")
+  expect read(text) == Rules { ..usual_rules, percentage: 87.5, series_points: 0.5 }
+}
+
+test "a missing, repeated or unknown rule is reported" {
+  expect problem_after("base,200", "") == `rules.csv: the rule "base" is missing`
+  expect problem_after("percentage", "base") == `rules.csv, line 3: the rule "base" is given twice`
+  expect problem_after("base", "bass").starts_with(
+    `rules.csv, line 2: the rule column has "bass", but needs one of these: base, percentage,`
+  )
+}
+
+test "a value that's out of range is reported, and never rounded" {
+  expect problem_after("200", each("301", "-1")).starts_with("rules.csv, line 2: the value")
+  expect problem_after("90", each("-1", "1000.01", "66.667", "%"))
+    .starts_with("rules.csv, line 3: the value")
+  expect problem_after("penalty,10", "penalty,-10").starts_with("rules.csv, line 4: the value")
+  expect problem_after("points,2", each("points,-2", "points,0.125", "points,1000001"))
+    .starts_with("rules.csv, line 5: the value")
+  expect problem_after("match,3", "match,0").starts_with("rules.csv, line 7: the value")
+  expect problem_after("team,1", "team,0").starts_with("rules.csv, line 8: the value")
+}
