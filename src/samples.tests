@@ -22,3 +22,11 @@ pub const usual_rules_file = """
   games per match,3
   bowlers per team,1
   """
+
+pub const small_roster_file = """
+  team,bowler,starting average
+  Aces,Ann,150
+  Bears,Bob,180
+  Cats,Zoë,200
+  aces,Al,120
+  """

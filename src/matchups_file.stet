@@ -1,0 +1,34 @@
+// Reads the schedule. It may run ahead of the scores, and a team may have two matches in a week, as
+// when one was postponed.
+import ./bowler { Week }
+import ./roster_file { Roster }
+import ./sheet
+
+pub const name = "matchups.csv"
+
+pub data Matchup { week: Week, home: Size, away: Size }
+
+pub fn Matchup.describe(self, roster: Roster) -> Text {
+  "week {@week}'s match of {roster.teams[@home]} and {roster.teams[@away]}"
+}
+
+pub fn read(text: Str, roster: Roster) -> List<Matchup> {
+  var matchups = List<Matchup>(), pairings = Set<(Week, Size, Size)>()
+  for row in sheet.read(name, text, ["week", "team", "opponent"]).rows {
+    week = row.count("week")
+    home = roster.team_in(row, "team")
+    away = roster.team_in(row, "opponent")
+    if home == away {
+      fail row.problem("{roster.teams[home]} can't be its own opponent")
+    }
+
+    matchup = Matchup { week, home, away }
+    if not pairings.add((week, min(home, away), max(home, away))) {
+      fail row.problem("{matchup.describe(roster)} is listed twice")
+    }
+
+    matchups.push(matchup)
+  }
+
+  matchups
+}

@@ -1,0 +1,51 @@
+// Reads the roster, and looks up the names that the other files use.
+import unicode { name_key }
+import ./bowler { Bowler }
+import ./sheet { Row }
+
+pub const name = "roster.csv"
+
+pub type Roster {
+  pub readonly teams: List<Text> = [],
+  pub readonly bowlers: List<Bowler> = [],
+  team_positions: Map<Text, Size> = Map(),
+  bowler_positions: Map<Text, Size> = Map(),
+}
+
+pub fn read(text: Str) -> Roster {
+  var roster = Roster {}
+  for row in sheet.read(name, text, ["team", "bowler", "starting average"]).rows { roster.add(row) }
+  roster
+}
+
+fn Roster.add(edit self, row: Row) {
+  bowler_name = row.text("bowler")
+  if @bowler_positions.has(name_key(bowler_name)) {
+    fail row.problem("{bowler_name} is listed twice, and each bowler needs a name of their own")
+  }
+
+  team = @add_team(row.text("team"))
+  @bowler_positions[name_key(bowler_name)] = @bowlers.size
+  @bowlers.push(Bowler { name: bowler_name, team, starting_average: row.score("starting average") })
+}
+
+// Returns the team's position, whether or not it's new.
+fn Roster.add_team(edit self, team: Str) -> Size {
+  if @team_positions.get(name_key(team)) is some(position) { return position }
+  position = @teams.size
+  @team_positions[name_key(team)] = position
+  @teams.push(team)
+  position
+}
+
+// Returns the position of the team that's named in this column.
+pub fn Roster.team_in(self, row: Row, heading: Str) -> Size {
+  team = row.text(heading)
+  @team_positions.get(name_key(team)) else fail row.problem("{name} has no team called \"{team}\"")
+}
+
+pub fn Roster.bowler_in(self, row: Row) -> Size {
+  bowler_name = row.text("bowler")
+  @bowler_positions.get(name_key(bowler_name))
+    else fail row.problem("{name} has no bowler called \"{bowler_name}\"")
+}

@@ -1,0 +1,21 @@
+import ./samples { small_roster_file }
+
+fn problem_with(extra_row: Str) -> Text {
+  _ = read("{small_roster_file}\n{extra_row}") catch e { return e.describe() }
+  "no problem"
+}
+
+test "a team keeps its first spelling, and its bowlers needn't be listed together" {
+  roster = read(small_roster_file)
+  expect roster.teams == ["Aces", "Bears", "Cats"]
+  expect roster.bowlers[3] == Bowler { name: "Al", team: 0, starting_average: 120 }
+}
+
+test "a name can't be used twice, however it's typed" {
+  expect problem_with("Aces,{each("Zoë", "ZOË", "Zoe\u{308}")},100").contains("is listed twice")
+}
+
+test "each bowler needs a team and a starting average" {
+  expect problem_with(",Di,100") == "roster.csv, line 6: the team column is blank"
+  expect problem_with("Aces,Di") == "roster.csv, line 6: the starting average column is blank"
+}
