@@ -1,0 +1,78 @@
+import ./samples { small_roster_file, usual_rules }
+
+const schedule = "week,team,opponent\n1,Aces,Bears\n2,Aces,Cats\n2,Bears,Aces\n"
+const headings = "week,team,bowler,game 1,game 2,game 3,opponent\n"
+const week_1 = "1,Aces,Ann,100,a,300\n1,Bears,Bob,A,A,0\n"
+
+fn matches_in(text: Str) -> List<Match> {
+  roster = roster_file.read(small_roster_file)
+  read(text, usual_rules, roster, matchups_file.read(schedule, roster))
+}
+
+fn problem_in(text: Str) -> Text {
+  _ = matches_in(text) catch e { return e.describe() }
+  "no problem"
+}
+
+fn problem_with(rows: Str) -> Text { problem_in(headings + rows) }
+
+test "scores and absences are read, and matches that are still to come are left out" {
+  expect matches_in(headings) == []
+  expect matches_in(headings + week_1) == [
+    Match {
+      week: 1,
+      home: Lineup {
+        team: 0,
+        lines: [Line { bowler: 0, games: [:bowled(100), :absent, :bowled(300)] }],
+      },
+      away: Lineup { team: 1, lines: [Line { bowler: 1, games: [:absent, :absent, :bowled(0)] }] },
+    },
+  ]
+}
+
+test "a bowler may stand in for another team" {
+  expect matches_in(headings + week_1.replace("Bob", "Al"))[0].away.lines[0].bowler == 3
+}
+
+test "a team with two matches in a week has to say which a row is for" {
+  rows = "{week_1}2,Bears,Bob,1,1,1\n2,Aces,Ann,2,2,2"
+  expect matches_in("{headings}{rows},Bears")[1].away.lines[0].games[0] == :bowled(2)
+  expect problem_with(rows)
+    == "scores.csv, line 5: Aces has 2 matches in week 2, so name the other team in an opponent column"
+}
+
+test "a blank game is neither a zero nor an absence" {
+  expect problem_with("1,Aces,Ann,100,,100")
+    == `scores.csv, line 2: the game 2 column has "", but needs a score from 0 to 300, or A for absent`
+}
+
+test "a row has to belong to a bowler and a match" {
+  expect problem_with("1,Aces,Anne,1,1,1")
+    == `scores.csv, line 2: roster.csv has no bowler called "Anne"`
+  expect problem_with("1,Cats,Zoë,1,1,1")
+    == "scores.csv, line 2: Cats has no match in week 1 in matchups.csv"
+  expect problem_with("1,Aces,Ann,1,1,1,Cats")
+    == "scores.csv, line 2: Aces doesn't play Cats in week 1"
+}
+
+test "nobody is in a match twice, for either team" {
+  expect problem_with("{week_1}1,{each("Aces", "Bears")},ann,1,1,1")
+    == "scores.csv, line 4: Ann is already in this match"
+}
+
+test "a team with too few or too many bowlers is reported" {
+  expect problem_with("1,Aces,Ann,1,1,1")
+    == "scores.csv: Bears has 0 bowlers in week 1's match of Aces and Bears, but needs 1, counting absentees"
+  expect problem_with("{week_1}1,Aces,Al,1,1,1").starts_with("scores.csv: Aces has 2 bowlers")
+}
+
+test "a week can't be scored while an earlier one has a gap" {
+  expect problem_with("2,Cats,Zoë,1,1,1\n2,Aces,Ann,1,1,1,Cats")
+    .starts_with("scores.csv: week 1's match of Aces and Bears has no scores, but week 2 does.")
+}
+
+test "the game columns have to agree with the rules" {
+  expect problem_in("week,team,bowler,game 1,game 2") == `scores.csv: no column is headed "game 3"`
+  expect problem_in("Game 4,{headings}")
+    == "scores.csv: there's a column for game 4, but the rules give 3 per match"
+}
