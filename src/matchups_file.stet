@@ -2,6 +2,7 @@
 // when one was postponed.
 import ./bowler { Week }
 import ./roster_file { Roster }
+import ./season { Match }
 import ./sheet
 
 pub const name = "matchups.csv"
@@ -10,6 +11,10 @@ pub data Matchup { week: Week, home: Size, away: Size }
 
 pub fn Matchup.describe(self, roster: Roster) -> Text {
   "week {@week}'s match of {roster.teams[@home]} and {roster.teams[@away]}"
+}
+
+pub fn Matchup.is_for(self, played: Match) -> Bool {
+  played.week == @week and played.home.team == @home and played.away.team == @away
 }
 
 pub fn read(text: Str, roster: Roster) -> List<Matchup> {

@@ -1,0 +1,120 @@
+// Lays out one week's report as plain text.
+import printf
+import unicode { Align }
+import ./league_rules { Rules }
+import ./matchups_file { Matchup }
+import ./scoring { Outcome }
+import ./season { Lineup, Match, Season }
+import ./bowler { Week }
+import ./standings
+
+// The report after `week`, which is 0 before the season. Later weeks make no difference to it.
+pub fn for_week(league: Season, matchups: [Matchup], week: Int) -> Text {
+  title = if week == 0 { "BEFORE THE SEASON" } else { "WEEK {week}" }
+  var parts: List<Text> = ["{title}\n{rules_summary(league.rules)}"]
+  parts.push("STANDINGS\n{standings_table(league, week)}")
+  for matchup in matchups {
+    if matchup.week == week { parts.push(match_section(league, matchup)) }
+  }
+
+  parts.push("AVERAGES AND HANDICAPS FOR THE NEXT WEEK\n{averages_table(league, week)}")
+  parts.join("\n")
+}
+
+fn short<D: Decimal>(number: D) -> Text { number.text().without_trailing_zeros() }
+
+// The first `text_columns` are aligned left, and the numbers after them right.
+fn columns(rows: [List<Text>], text_columns: Size) -> Text {
+  alignments =
+    List.filled_by(rows[0].size, at => if at < text_columns { Align.left } else { Align.right })
+  unicode.format_table(rows, alignments)
+}
+
+fn rules_summary(rules: Rules) -> Text {
+  "Handicap: {short(rules.percentage)}% of {rules.base}. "
+    + "Absent (a): average less {rules.absent_penalty}. "
+    + "Points: {short(rules.game_points)} a game, {short(rules.series_points)} a series.\n"
+}
+
+fn standings_table(league: Season, week: Int) -> Text {
+  ranked = standings.standings_after(league, week)
+  var rows: List<List<Text>> = [["Place", "Team", "Won", "Lost", "Pins"]]
+  for row in ranked {
+    rows.push([
+      "{row.place_in(ranked)}",
+      league.teams[row.team],
+      short(row.won),
+      short(row.lost),
+      "{row.pins}",
+    ])
+  }
+
+  columns(rows, 2)
+}
+
+fn match_section(league: Season, matchup: Matchup) -> Text {
+  home_name = printf.replace_control_chars(league.teams[matchup.home])
+  away_name = printf.replace_control_chars(league.teams[matchup.away])
+  played = league.matches.first_where(each => matchup.is_for(each))
+    else return "MATCH: {home_name} v {away_name}, no scores yet\n"
+
+  (home, away) = league.outcomes(played)
+  rows = lineup_rows(league, played.week, played.home, home)
+    + [[]]
+    + lineup_rows(league, played.week, played.away, away)
+  "MATCH: {home_name} {short(home.points())}, {away_name} {short(away.points())}\n{columns(rows, 1)}"
+}
+
+fn lineup_rows(league: Season, week: Week, lineup: Lineup, outcome: Outcome) -> List<List<Text>> {
+  rules = league.rules
+  var heading: List<Text> = [league.teams[lineup.team], "Avg", "Hcp"]
+  for game in 1..=rules.games_per_match { heading.push("Game {game}") }
+  var rows: List<List<Text>> = [heading + ["Series"]]
+
+  var team_handicap = 0
+  for at, entry in league.entries(week, lineup) {
+    member = league.bowlers[lineup.lines[at].bowler]
+    label = if member.team == lineup.team { "  {member.name}" } else { "  {member.name} (sub)" }
+    var row: List<Text> = [label, "{entry.average}", "{rules.handicap(entry.average)}"], series = 0
+    for game, kind in entry.games {
+      score = entry.score(rules, game)
+      row.push(if kind is :absent { "a{score}" } else { "{score}" })
+      series += score
+    }
+
+    rows.push(row + ["{series}"])
+    team_handicap += rules.handicap(entry.average)
+  }
+
+  contests = outcome.games + [outcome.series]
+  handicaps =
+    List.filled(rules.games_per_match, team_handicap) + [team_handicap * rules.games_per_match]
+  rows.push(footer("Handicap", handicaps.map(pins => "{pins}")))
+  rows.push(footer("Total", contests.map(contest => "{contest.total}")))
+  rows.push(footer("Points", contests.map(contest => short(contest.points))))
+  rows
+}
+
+fn footer(label: Str, cells: [Text]) -> List<Text> {
+  var row: List<Text> = ["  {label}", "", ""]
+  row.extend(cells)
+  row
+}
+
+fn averages_table(league: Season, week: Int) -> Text {
+  var rows: List<List<Text>> = [["Team", "Bowler", "Games", "Pins", "Avg", "Hcp"]]
+  for member in league.bowlers.sorted_by(each => each.team) {
+    tally = member.tally_after(week)
+    average = member.average_after(week)
+    rows.push([
+      league.teams[member.team],
+      member.name,
+      "{tally.games}",
+      "{tally.pins}",
+      "{average}",
+      "{league.rules.handicap(average)}",
+    ])
+  }
+
+  columns(rows, 2)
+}

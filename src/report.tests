@@ -1,0 +1,72 @@
+import ./bowler { Bowler }
+import ./samples { usual_rules }
+import ./season { Line }
+
+fn small_season(first_team: Str) -> Season {
+  var league = Season.new(
+    usual_rules,
+    [first_team, "Bears", "Cats"],
+    [
+      Bowler { name: "Ann", team: 0, starting_average: 150 },
+      Bowler { name: "Zoë", team: 2, starting_average: 200 },
+      Bowler { name: "Bob", team: 1, starting_average: 180 },
+    ],
+  )
+  league.add(Match {
+    week: 1,
+    home: Lineup {
+      team: 0,
+      lines: [Line { bowler: 0, games: [:absent, :bowled(160), :bowled(159)] }],
+    },
+    away: Lineup {
+      team: 1,
+      lines: [Line { bowler: 1, games: [:bowled(185), :bowled(204), :bowled(205)] }],
+    },
+  })
+
+  league
+}
+
+const matchups: List<Matchup> = [
+  Matchup { week: 1, home: 0, away: 1 },
+  Matchup { week: 1, home: 2, away: 1 },
+]
+
+test "a report has the standings, the week's matches and the new averages" {
+  expect for_week(small_season("Aces"), matchups, 1) == """
+    WEEK 1
+    Handicap: 90% of 200. Absent (a): average less 10. Points: 2 a game, 1 a series.
+
+    STANDINGS
+    Place  Team   Won  Lost  Pins
+    1      Aces   3.5   3.5   594
+    1      Bears  3.5   3.5   594
+    3      Cats     0     0     0
+
+    MATCH: Aces 3.5, Bears 3.5
+    Aces         Avg  Hcp  Game 1  Game 2  Game 3  Series
+      Ann        150   45    a140     160     159     459
+      Handicap                 45      45      45     135
+      Total                   185     205     204     594
+      Points                    1       2       0     0.5
+
+    Bears        Avg  Hcp  Game 1  Game 2  Game 3  Series
+      Zoë (sub)  200    0     185     204     205     594
+      Handicap                  0       0       0       0
+      Total                   185     204     205     594
+      Points                    1       0       2     0.5
+
+    MATCH: Cats v Bears, no scores yet
+
+    AVERAGES AND HANDICAPS FOR THE NEXT WEEK
+    Team   Bowler  Games  Pins  Avg  Hcp
+    Aces   Ann         2   319  159   36
+    Bears  Bob         0     0  180   18
+    Cats   Zoë         3   594  198    1
+
+    """
+}
+
+test "a name can't send codes to the terminal" {
+  expect not for_week(small_season("\u{1b}[2J"), matchups, 1).contains("\u{1b}")
+}
