@@ -22,3 +22,4 @@ Each has the answer that the program follows until the owner says otherwise.
 - Blank rows and columns with other headings are ignored. A cell under no heading is refused, and so is a column for a game that the rules don't have.
 - A bowler may bowl in several matches in a week, for any team, but only once in each. Two teams meet at most once a week.
 - A team with no matchup in a week gets no points, and scores for it are refused.
+- A lineup is the same for the whole match, so a bowler who stops early is absent for the games that are left.

@@ -7,4 +7,4 @@ Split Ends,Carla Diaz,214
 Split Ends,Tom Okafor,151
 Spare Parts,Dee Walsh,133
 Spare Parts,Ken Ito,176
-Spare Parts,Sam Reed,160
+,Sam Reed,160

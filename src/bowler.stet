@@ -10,7 +10,7 @@ pub data BowledGame { week: Week, pins: Score }
 
 pub data Bowler {
   name: Text,
-  team: Size,  // the position of the team whose roster they're on
+  team: Size?,  // their team's position, or none for a substitute who has no team
   starting_average: Score,
   history: List<BowledGame> = [],
 }

@@ -103,11 +103,11 @@ fn footer(label: Str, cells: [Text]) -> List<Text> {
 
 fn averages_table(league: Season, week: Int) -> Text {
   var rows: List<List<Text>> = [["Team", "Bowler", "Games", "Pins", "Avg", "Hcp"]]
-  for member in league.bowlers.sorted_by(each => each.team) {
+  for member in league.bowlers.sorted_by(each => each.team else league.teams.size) {
     tally = member.tally_after(week)
     average = member.average_after(week)
     rows.push([
-      league.teams[member.team],
+      if member.team is some(team) { league.teams[team] } else { "(sub)" },
       member.name,
       "{tally.games}",
       "{tally.pins}",

@@ -24,7 +24,7 @@ fn Roster.add(edit self, row: Row) {
     fail row.problem("{bowler_name} is listed twice, and each bowler needs a name of their own")
   }
 
-  team = @add_team(row.text("team"))
+  team: Size? = if row.get("team") is some(team_name) { @add_team(team_name) } else { none }
   @bowler_positions[name_key(bowler_name)] = @bowlers.size
   @bowlers.push(Bowler { name: bowler_name, team, starting_average: row.score("starting average") })
 }

@@ -15,7 +15,13 @@ test "a name can't be used twice, however it's typed" {
   expect problem_with("Aces,{each("Zoë", "ZOË", "Zoe\u{308}")},100").contains("is listed twice")
 }
 
-test "each bowler needs a team and a starting average" {
-  expect problem_with(",Di,100") == "roster.csv, line 6: the team column is blank"
+test "a bowler with no team is a substitute, and adds no team to the league" {
+  roster = read("{small_roster_file}\n,Di,100")
+  expect roster.bowlers[4].team is none
+  expect roster.teams.size == 3
+}
+
+test "each bowler needs a name and a starting average" {
+  expect problem_with("Aces,,100") == "roster.csv, line 6: the bowler column is blank"
   expect problem_with("Aces,Di") == "roster.csv, line 6: the starting average column is blank"
 }

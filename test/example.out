@@ -24,19 +24,19 @@ Split Ends    Avg  Hcp  Game 1  Game 2  Game 3  Series
   Points                     2       2       0       1
 
 MATCH: Pin Pals 5, Spare Parts 2
-Pin Pals     Avg  Hcp  Game 1  Game 2  Game 3  Series
-  Bob Novak  189   18     180     204     186     570
-  Zoë Marsh  118   82     127     115     133     375
-  Handicap                100     100     100     300
-  Total                   407     419     419    1245
-  Points                    0       2       2       1
+Pin Pals          Avg  Hcp  Game 1  Game 2  Game 3  Series
+  Bob Novak       189   18     180     204     186     570
+  Zoë Marsh       118   82     127     115     133     375
+  Handicap                     100     100     100     300
+  Total                        407     419     419    1245
+  Points                         0       2       2       1
 
-Spare Parts  Avg  Hcp  Game 1  Game 2  Game 3  Series
-  Dee Walsh  133   69     129     145     118     392
-  Sam Reed   160   45     166     152     171     489
-  Handicap                114     114     114     342
-  Total                   409     411     403    1223
-  Points                    2       0       0       0
+Spare Parts       Avg  Hcp  Game 1  Game 2  Game 3  Series
+  Dee Walsh       133   69     129     145     118     392
+  Sam Reed (sub)  160   45     166     152     171     489
+  Handicap                     114     114     114     342
+  Total                        409     411     403    1223
+  Points                         2       0       0       0
 
 AVERAGES AND HANDICAPS FOR THE NEXT WEEK
 Team         Bowler      Games  Pins  Avg  Hcp
@@ -48,4 +48,4 @@ Split Ends   Carla Diaz      6  1270  211    0
 Split Ends   Tom Okafor      3   470  156   48
 Spare Parts  Dee Walsh       6   791  131   71
 Spare Parts  Ken Ito         3   539  179   27
-Spare Parts  Sam Reed        3   489  163   42
+(sub)        Sam Reed        3   489  163   42
