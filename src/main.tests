@@ -1,6 +1,7 @@
 // These tests run the real main on a simulated machine, which has the example league in its folder
 // l.
 import server/scenarios { CommandResult, run_command, start_command, write_file }
+import ./model
 
 const rules_csv: Str = embed "../example/rules.csv"
 const roster_csv: Str = embed "../example/roster.csv"
@@ -89,5 +90,41 @@ test "a reader that goes away ends the tool with 141" with scenarios {
     process = start_command("l")
     process.close_output()
     expect process.wait_for_exit(1m) == 141
+  })
+}
+
+test "every week's whole report matches a plain model" (league: model.League) with scenarios {
+  with_example(() => {
+    for (name, text) in league.files() { write_file("l/{name}", text) }
+    for week in 1..=league.nights.size {
+      expect run_command("l --week {week}").stdout.words().list().join(" ") == league.report(week)
+    }
+  })
+}
+
+table LeagueFile | path: Str        | text: Str {
+  rules          | "l/rules.csv"    | rules_csv
+  roster         | "l/roster.csv"   | roster_csv
+  matchups       | "l/matchups.csv" | matchups_csv
+  scores         | "l/scores.csv"   | scores_csv
+}
+
+// Changes one byte of a file, or cuts the file short there.
+test "a damaged file gets a report or a message, and never a crash" (
+  file: LeagueFile,
+  position: u16,
+  new_byte: u8?,
+) with scenarios {
+  var damaged = copy file.text.bytes
+  at = Int(position) % damaged.size
+  if new_byte is some(byte) { damaged[at] = byte } else { damaged.truncate(at) }
+  with_example(() => {
+    write_file(file.path, damaged)
+    run = run_command("l")
+    if run.exit_code == 0 {
+      expect run.stdout.contains("STANDINGS") and run.stderr == ""
+    } else {
+      expect run.exit_code == 1 and run.stdout == "" and run.stderr.contains(".csv")
+    }
   })
 }
