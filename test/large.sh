@@ -1,0 +1,38 @@
+#!/bin/sh
+# Runs $PROGRAM on a league that's far larger than a real one: 200 teams of five, for 100 weeks.
+set -eu
+teams=200
+weeks=100
+
+cat > rules.csv <<END
+rule,value
+base,220
+percentage,90
+absent penalty,10
+game points,2
+series points,1
+games per match,3
+bowlers per team,5
+END
+
+awk -v teams=$teams -v weeks=$weeks '
+  function game() { return rand() < 0.05 ? "A" : int(rand() * 301) }
+  BEGIN {
+    srand(1)
+    print "team,bowler,starting average" > "roster.csv"
+    print "week,team,opponent" > "matchups.csv"
+    print "week,team,bowler,game 1,game 2,game 3" > "scores.csv"
+    for (b = 0; b < teams * 5; b++) print "T" int(b / 5) ",B" b ",150" > "roster.csv"
+    for (w = 1; w <= weeks; w++) {
+      for (t = 0; t < teams; t += 2) print w ",T" t ",T" (t + 2 * w + 1) % teams > "matchups.csv"
+      for (b = 0; b < teams * 5; b++)
+        print w ",T" int(b / 5) ",B" b "," game() "," game() "," game() > "scores.csv"
+    }
+  }'
+
+"$PROGRAM" . > out
+
+# Every team is in the standings, and each match gave out its 7 points.
+found=$(awk '/^[0-9]+ +T/ { teams++; won += $3 } END { print teams, won }' out)
+expected="$teams $((teams / 2 * weeks * 7))"
+[ "$found" = "$expected" ] || { echo "expected $expected, but got $found"; exit 1; }
