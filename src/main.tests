@@ -1,5 +1,4 @@
-// These tests run the real main on a simulated machine, which has the example league in its folder
-// l.
+// These tests run the real main on a simulated machine, with the example league in the folder l/.
 import server/scenarios { CommandResult, run_command, start_command, write_file }
 import ./model
 

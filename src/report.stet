@@ -1,11 +1,11 @@
 // Lays out one week's report as plain text.
 import printf
 import unicode { Align }
+import ./bowler { Week }
 import ./league_rules { Rules }
 import ./matchups_file { Matchup }
 import ./scoring { Outcome }
 import ./season { Lineup, Match, Season }
-import ./bowler { Week }
 import ./standings
 
 // The report after `week`, which is 0 before the season. Later weeks make no difference to it.
@@ -62,7 +62,8 @@ fn match_section(league: Season, matchup: Matchup) -> Text {
   rows = lineup_rows(league, played.week, played.home, home)
     + [[]]
     + lineup_rows(league, played.week, played.away, away)
-  "MATCH: {home_name} {short(home.points())}, {away_name} {short(away.points())}\n{columns(rows, 1)}"
+  "MATCH: {home_name} {short(home.points())}, {away_name} {short(away.points())}\n"
+    + columns(rows, 1)
 }
 
 fn lineup_rows(league: Season, week: Week, lineup: Lineup, outcome: Outcome) -> List<List<Text>> {

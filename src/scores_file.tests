@@ -38,12 +38,14 @@ test "a team with two matches in a week has to say which a row is for" {
   rows = "{week_1}2,Bears,Bob,1,1,1\n2,Aces,Ann,2,2,2"
   expect matches_in("{headings}{rows},Bears")[1].away.lines[0].games[0] == :bowled(2)
   expect problem_with(rows)
-    == "scores.csv, line 5: Aces has 2 matches in week 2, so name the other team in an opponent column"
+    == "scores.csv, line 5: Aces has 2 matches in week 2, "
+      + "so name the other team in an opponent column"
 }
 
 test "a blank game is neither a zero nor an absence" {
   expect problem_with("1,Aces,Ann,100,,100")
-    == `scores.csv, line 2: the game 2 column has "", but needs a score from 0 to 300, or A for absent`
+    == `scores.csv, line 2: the game 2 column has "", `
+      + `but needs a score from 0 to 300, or A for absent`
 }
 
 test "a row has to belong to a bowler and a match" {
@@ -62,7 +64,8 @@ test "nobody is in a match twice, for either team" {
 
 test "a team with too few or too many bowlers is reported" {
   expect problem_with("1,Aces,Ann,1,1,1")
-    == "scores.csv: Bears has 0 bowlers in week 1's match of Aces and Bears, but needs 1, counting absentees"
+    == "scores.csv: Bears has 0 bowlers in week 1's match of Aces and Bears, "
+      + "but needs 1, counting absentees"
   expect problem_with("{week_1}1,Aces,Al,1,1,1").starts_with("scores.csv: Aces has 2 bowlers")
 }
 
