@@ -7,6 +7,7 @@ Each has the answer that the program follows until the owner says otherwise.
 - **Which total earns points?** Both each game's and the whole series', each with its own point value. Either value may be 0.
 - **Does an absent bowler get a handicap?** Yes, worked out from their average and not from their absentee score. Even a team that's all absent can win, since the spec has no forfeits.
 - **What if an average is above the base, or below the penalty?** The handicap is 0 in the first case, and the absentee score is 0 in the second. Neither is ever negative.
+- **Can a substitute take over during a match?** No. A lineup is the same for the whole match, so a bowler who stops early is absent for the games that are left.
 
 ## Rules that must always hold
 1. Adding new scores never changes who won an old match: a week's averages and handicaps come only from earlier weeks.
@@ -22,4 +23,3 @@ Each has the answer that the program follows until the owner says otherwise.
 - Blank rows and columns with other headings are ignored. A cell under no heading is refused, and so is a column for a game that the rules don't have.
 - A bowler may bowl in several matches in a week, for any team, but only once in each. Two teams meet at most once a week.
 - A team with no matchup in a week gets no points, and scores for it are refused.
-- A lineup is the same for the whole match, so a bowler who stops early is absent for the games that are left.
