@@ -67,6 +67,13 @@ test "a report has the standings, the week's matches and the new averages" {
     """
 }
 
+test "a team's second match of a week isn't mistaken for its first" {
+  second = each(Matchup { week: 1, home: 0, away: 2 }, Matchup { week: 1, home: 2, away: 1 })
+  text = for_week(small_season("Aces"), [matchups[0], second], 1)
+  expect text.count("MATCH: Aces 3.5, Bears 3.5\n") == 1
+  expect text.count("no scores yet") == 1
+}
+
 test "a name can't send codes to the terminal" {
   expect not for_week(small_season("\u{1b}[2J"), matchups, 1).contains("\u{1b}")
 }

@@ -1,16 +1,16 @@
 import ./samples { small_roster_file, usual_rules }
 
-const schedule = "week,team,opponent\n1,Aces,Bears\n2,Aces,Cats\n2,Bears,Aces\n"
+const schedule = "week,team,opponent\n1,Aces,Bears\n2,Aces,Cats\n2,Bears,Aces\n3,Bears,Cats\n"
 const headings = "week,team,bowler,game 1,game 2,game 3,opponent\n"
 const week_1 = "1,Aces,Ann,100,a,300\n1,Bears,Bob,A,A,0\n"
 
-fn matches_in(text: Str) -> List<Match> {
+fn matches_in(text: Str, rules: Rules = usual_rules) -> List<Match> {
   roster = roster_file.read(small_roster_file)
-  read(text, usual_rules, roster, matchups_file.read(schedule, roster))
+  read(text, rules, roster, matchups_file.read(schedule, roster))
 }
 
-fn problem_in(text: Str) -> Text {
-  _ = matches_in(text) catch e { return e.describe() }
+fn problem_in(text: Str, rules: Rules = usual_rules) -> Text {
+  _ = matches_in(text, rules) catch e { return e.describe() }
   "no problem"
 }
 
@@ -69,9 +69,37 @@ test "a team with too few or too many bowlers is reported" {
   expect problem_with("{week_1}1,Aces,Al,1,1,1").starts_with("scores.csv: Aces has 2 bowlers")
 }
 
+test "a match with rows for only its second team is reported" {
+  expect problem_with("1,Bears,Bob,1,1,1")
+    == "scores.csv: Aces has 0 bowlers in week 1's match of Aces and Bears, "
+      + "but needs 1, counting absentees"
+}
+
+test "a team with some of its bowlers, but not all, is reported" {
+  pairs = Rules { ..usual_rules, bowlers_per_team: 2 }
+  short_team = each("Aces", "Bears")
+  full_team = if short_team == "Aces" { "Bears" } else { "Aces" }
+  rows = "1,{full_team},Ann,1,1,1\n1,{full_team},Al,1,1,1\n1,{short_team},Bob,1,1,1"
+  expect problem_in(headings + rows, pairs)
+    == "scores.csv: {short_team} has 1 bowler in week 1's match of Aces and Bears, "
+      + "but needs 2, counting absentees"
+}
+
 test "a week can't be scored while an earlier one has a gap" {
   expect problem_with("2,Cats,Zoë,1,1,1\n2,Aces,Ann,1,1,1,Cats")
     .starts_with("scores.csv: week 1's match of Aces and Bears has no scores, but week 2 does.")
+}
+
+test "a gap is found after week 1 too, wherever the latest week's rows are in the file" {
+  half_of_week_2 = "2,Aces,Ann,1,1,1,Cats\n2,Cats,Zoë,1,1,1\n"
+  week_3 = "3,Bears,Bob,1,1,1\n3,Cats,Zoë,1,1,1\n"
+  rows = each(
+    week_1 + half_of_week_2 + week_3,
+    week_1 + week_3 + half_of_week_2,
+    week_3 + half_of_week_2 + week_1,
+  )
+  expect problem_with(rows)
+    .starts_with("scores.csv: week 2's match of Bears and Aces has no scores, but week 3 does.")
 }
 
 test "the game columns have to agree with the rules" {
