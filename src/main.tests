@@ -1,6 +1,8 @@
 // These tests run the real main on a simulated machine, with the example league in the folder l/.
+import random
 import server/scenarios { CommandResult, run_command, start_command, write_file }
-import ./model
+import ./drawn
+import ./model { League, Terms }
 
 const rules_csv: Str = embed "../example/rules.csv"
 const roster_csv: Str = embed "../example/roster.csv"
@@ -92,13 +94,29 @@ test "a reader that goes away ends the tool with 141" with scenarios {
   })
 }
 
-test "every week's whole report matches a plain model" (league: model.League) with scenarios {
-  with_example(() => {
-    for (name, text) in league.files() { write_file("l/{name}", text) }
-    for week in 1..=league.nights.size {
-      expect run_command("l --week {week}").stdout.words().list().join(" ") == league.report(week)
+fn write_league(league: League) {
+  for (name, text) in league.files() { write_file("l/{name}", text) }
+}
+
+// Runs the command, and leaves one space between the words of its report, as the model does.
+fn run_single_spaced(arguments: Str) -> CommandResult {
+  run = run_command(arguments)
+  CommandResult { ..run, stdout: model.single_spaced(run.stdout) }
+}
+
+test "every week's whole report matches a plain model" (terms: Terms, seed: u64) with scenarios {
+  var rng = random.new(seed)
+  whole = drawn.whole_season(edit rng, terms)
+  leagues = [whole, drawn.part_way(edit rng, whole)]
+  with_example(
+    () => for league in leagues {
+      write_league(league)
+      expect run_single_spaced("l") == CommandResult { stdout: league.report(league.latest_week()) }
+      for week in Set.of(league.cards.map(card => card.week)) {
+        expect run_single_spaced("l --week {week}") == CommandResult { stdout: league.report(week) }
+      }
     }
-  })
+  )
 }
 
 table LeagueFile | path: Str        | text: Str {

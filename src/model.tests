@@ -1,147 +1,209 @@
-// A slow, plain model of a small league, written from the spec. It calls none of the program's
-// code. Four teams of two bowl a round robin, with two games in each match.
+// A slow, plain model of a league, written from the spec. It calls none of the program's code, and
+// knows teams and bowlers by their names.
 
 type Pins = Int where 0 <= it <= 300
-type Percent = Int where 0 <= it <= 120
-type Value = Int where 0 <= it <= 5
 
-// Each bowler's games in one week, where none is an absence. Team t has bowlers 2t and 2t + 1.
-type Night = [[Pins?; 2]; 8]
-type Nights = List<Night> where 1 <= it.size <= 5
+// These two are in hundredths.
+type Percent = Int where 0 <= it <= 100_000
+type Value = Int where 0 <= it <= 100_000_000
 
-pub data League {
+pub data Terms {
   base: Pins,
   percent: Percent,
   penalty: Pins,
   game_points: Value,
   series_points: Value,
-  starting: [Pins; 8],
-  nights: Nights,
 }
 
-fn pairings(week: Int) -> [(Int, Int); 2] {
-  match week % 3 {
-    0 => [(0, 1), (2, 3)]
-    1 => [(2, 0), (1, 3)]
-    else => [(3, 0), (2, 1)]
-  }
+pub data Member { name: Text, team: Text?, starting: Int }
+pub data Fixture { week: Int, home: Text, away: Text }
+
+// A row of the scores, where a game of none is an absence.
+pub data Card { week: Int, team: Text, opponent: Text, bowler: Text, games: List<Int?> }
+
+pub data League {
+  terms: Terms,
+  games: Int,
+  team_size: Int,
+  members: List<Member>,
+  fixtures: List<Fixture>,
+  cards: List<Card>,
 }
 
-// Returns the name and text of each file. The scores are listed with the latest week first.
+pub fn Fixture.has(self, card: Card) -> Bool {
+  card.week == @week and [(@home, @away), (@away, @home)].has((card.team, card.opponent))
+}
+
+pub fn League.teams(self) -> List<Text> {
+  var teams = List<Text>()
+  for team in @members.filter_map(member => member.team) { _ = teams.push_unique(team) }
+  teams
+}
+
+pub fn League.opponents(self, week: Int, team: Str) -> List<Text> {
+  @fixtures
+    .filter(each => each.week == week and (each.home == team or each.away == team))
+    .map(each => if each.home == team { each.away } else { each.home })
+}
+
+pub fn League.is_bowled(self, fixture: Fixture) -> Bool { @cards.any(card => fixture.has(card)) }
+
+// This is 0 before the season.
+pub fn League.latest_week(self) -> Int { @cards.map(card => card.week).max() else 0 }
+
+fn from_thousandths(number: Int) -> Text {
+  var text = "{number / 1000}.{(number % 1000).zero_pad(3)}"
+  while text.ends_with("0") { _ = text.pop() }
+  text.trim_suffix(".")
+}
+
+fn from_hundredths(number: Int) -> Text { from_thousandths(number * 10) }
+
+// Returns the name and text of each file. A score names its opponent only where it has to.
 pub fn League.files(self) -> List<(Text, Text)> {
-  rules = "rule,value\nbase,{@base}\npercentage,{@percent}\nabsent penalty,{@penalty}\n"
-    + "game points,{@game_points}\nseries points,{@series_points}\n"
-    + "games per match,2\nbowlers per team,2\n"
+  rules = "rule,value\nbase,{@terms.base}\npercentage,{from_hundredths(@terms.percent)}\n"
+    + "absent penalty,{@terms.penalty}\ngame points,{from_hundredths(@terms.game_points)}\n"
+    + "series points,{from_hundredths(@terms.series_points)}\n"
+    + "games per match,{@games}\nbowlers per team,{@team_size}\n"
   var roster = "team,bowler,starting average\n", matchups = "week,team,opponent\n"
-  var scores = "week,team,bowler,game 1,game 2\n"
-  for who in 0..8 { roster += "T{who / 2},B{who},{@starting[who]}\n" }
-  for week in reverse 1..=@nights.size {
-    for (home, away) in pairings(week) { matchups += "{week},T{home},T{away}\n" }
-    for who, games in @nights[week - 1] {
-      cells = games.map(game => if game is some(pins) { "{pins}" } else { "A" })
-      scores += "{week},T{who / 2},B{who},{cells.join(",")}\n"
-    }
+  for member in @members {
+    roster += "{member.team else ""},{member.name},{member.starting}\n"
+  }
+
+  for fixture in @fixtures { matchups += "{fixture.week},{fixture.home},{fixture.away}\n" }
+
+  headings = List.filled_by(@games, game => "game {game + 1}")
+  var scores = "week,team,opponent,bowler,{headings.join(",")}\n"
+  for card in @cards {
+    opponent = if @opponents(card.week, card.team) == [card.opponent] { "" } else { card.opponent }
+    cells = card.games.map(game => if game is some(pins) { "{pins}" } else { "A" })
+    scores += "{card.week},{card.team},{opponent},{card.bowler},{cells.join(",")}\n"
   }
 
   [("rules.csv", rules), ("roster.csv", roster), ("matchups.csv", matchups), ("scores.csv", scores)]
 }
 
-fn League.games_before(self, week: Int, who: Int) -> List<Int> {
-  @nights[..week - 1].flat_map(night => night[who].filter_map(game => game.map(pins => Int(pins))))
+pub fn League.member(self, name: Str) -> Member {
+  @members.first_where(member => member.name == name) else panic("a card names a member")
 }
 
-fn League.average(self, week: Int, who: Int) -> Int {
+fn League.games_before(self, week: Int, who: Str) -> List<Int> {
+  @cards
+    .filter(card => card.bowler == who and card.week < week)
+    .flat_map(card => card.games.filter_map(game => game))
+}
+
+fn League.average(self, week: Int, who: Str) -> Int {
   games = @games_before(week, who)
-  if games.is_empty() { @starting[who] } else { games.sum() / games.size }
+  if games.is_empty() { @member(who).starting } else { games.sum() / games.size }
 }
 
-fn League.handicap(self, week: Int, who: Int) -> Int {
-  max((@base - @average(week, who)) * @percent / 100, 0)
+fn League.handicap(self, week: Int, who: Str) -> Int {
+  max((@terms.base - @average(week, who)) * @terms.percent / 100 / 100, 0)
 }
 
-fn League.score(self, week: Int, who: Int, game: Int) -> Int {
-  if @nights[week - 1][who][game] is some(pins) {
-    pins
-  } else {
-    max(@average(week, who) - @penalty, 0)
-  }
+fn League.score(self, card: Card, game: Int) -> Int {
+  card.games[game] else max(@average(card.week, card.bowler) - @terms.penalty, 0)
 }
 
-// The totals of game 1, game 2 and the series.
-fn League.totals(self, week: Int, team: Int) -> List<Int> {
-  games = [0, 1].map(
-    game => [2 * team, 2 * team + 1].sum(who => @score(week, who, game) + @handicap(week, who))
+fn League.lineup(self, week: Int, team: Str, opponent: Str) -> List<Card> {
+  @cards.filter(card => card.week == week and card.team == team and card.opponent == opponent)
+}
+
+// The total of each game, and then of the series.
+fn League.totals(self, week: Int, team: Str, opponent: Str) -> List<Int> {
+  cards = @lineup(week, team, opponent)
+  games = List.filled_by(
+    @games,
+    game => cards.sum(card => @score(card, game) + @handicap(week, card.bowler)),
   )
   games + [games.sum()]
 }
 
-fn League.half_points(self, week: Int, team: Int, opponent: Int) -> List<Int> {
-  values: [Int; 3] = [@game_points, @game_points, @series_points]
-  [0, 1, 2].map(
-    at => values[at] * (1 + (@totals(week, team)[at] - @totals(week, opponent)[at]).sign())
-  )
-}
-
-fn halved(halves: Int) -> Text {
-  if halves % 2 == 0 { "{halves / 2}" } else { "{halves / 2}.5" }
+// The points for each of those, in thousandths.
+fn League.points(self, week: Int, team: Str, opponent: Str) -> List<Int> {
+  values = List.filled(@games, @terms.game_points) + [@terms.series_points]
+  (ours, theirs) = (@totals(week, team, opponent), @totals(week, opponent, team))
+  List.filled_by(values.size, at => 5 * values[at] * (1 + (ours[at] - theirs[at]).sign()))
 }
 
 fn League.standings(self, through: Int) -> Text {
-  var won = [0; 4], lost = [0; 4], pins = [0; 4]
-  for week in 1..=through {
-    for (team, opponent) in pairings(week).flat_map(((a, b)) => [(a, b), (b, a)]) {
-      won[team] += @half_points(week, team, opponent).sum()
-      lost[team] += @half_points(week, opponent, team).sum()
-      pins[team] += @totals(week, team)[2]
+  teams = @teams()
+  var won = List.filled(teams.size, 0), lost = copy won, pins = copy won
+  for Fixture { week, home, away } in @fixtures.filter(each => @is_bowled(each)) {
+    for at, team in teams {
+      if week > through or (team != home and team != away) { continue }
+      opponent = if team == home { away } else { home }
+      won[at] += @points(week, team, opponent).sum()
+      lost[at] += @points(week, opponent, team).sum()
+      pins[at] += @totals(week, team, opponent)[@games]
     }
   }
 
+  records = List.filled_by(teams.size, at => (won[at], pins[at]))
   var text = "STANDINGS Place Team Won Lost Pins "
-  for place in 1..=4 {
-    for team in 0..4 {
-      ahead = [0, 1, 2, 3].count(other => (won[other], pins[other]) > (won[team], pins[team]))
-      if ahead + 1 != place { continue }
-      text += "{place} T{team} {halved(won[team])} {halved(lost[team])} {pins[team]} "
+  for place in 1..=teams.size {
+    for at, team in teams {
+      if records.count(other => other > records[at]) + 1 != place { continue }
+      text += "{place} {team} {from_thousandths(won[at])} {from_thousandths(lost[at])} {pins[at]} "
     }
   }
 
   text
 }
 
-fn League.recap(self, week: Int, team: Int, opponent: Int) -> Text {
-  var text = "T{team} Avg Hcp Game 1 Game 2 Series "
-  for who in [2 * team, 2 * team + 1] {
-    text += "B{who} {@average(week, who)} {@handicap(week, who)} "
-    for game in 0..2 {
-      if @nights[week - 1][who][game] is none { text += "a" }
-      text += "{@score(week, who, game)} "
+fn League.recap(self, week: Int, team: Str, opponent: Str) -> Text {
+  var text = "{team} Avg Hcp ", bonus = 0
+  for game in 1..=@games { text += "Game {game} " }
+  text += "Series "
+  for card in @lineup(week, team, opponent) {
+    who = card.bowler
+    text += if @member(who).team == team { "{who} " } else { "{who} (sub) " }
+    text += "{@average(week, who)} {@handicap(week, who)} "
+    scores = List.filled_by(@games, game => @score(card, game))
+    for game, score in scores {
+      text += if card.games[game] is none { "a{score} " } else { "{score} " }
     }
 
-    text += "{@score(week, who, 0) + @score(week, who, 1)} "
+    text += "{scores.sum()} "
+    bonus += @handicap(week, who)
   }
 
-  bonus = @handicap(week, 2 * team) + @handicap(week, 2 * team + 1)
-  totals = @totals(week, team).map(total => "{total}").join(" ")
-  points = @half_points(week, team, opponent).map(halves => halved(halves)).join(" ")
-  text + "Handicap {bonus} {bonus} {2 * bonus} Total {totals} Points {points} "
+  totals = @totals(week, team, opponent).map(total => "{total}").join(" ")
+  points = @points(week, team, opponent).map(each => from_thousandths(each)).join(" ")
+  text + "Handicap {"{bonus} ".repeat(@games)}{@games * bonus} Total {totals} Points {points} "
 }
+
+fn League.match_section(self, fixture: Fixture) -> Text {
+  Fixture { week, home, away } = fixture
+  if not @is_bowled(fixture) { return "MATCH: {home} v {away}, no scores yet " }
+  "MATCH: {home} {from_thousandths(@points(week, home, away).sum())}, "
+    + "{away} {from_thousandths(@points(week, away, home).sum())} "
+    + @recap(week, home, away)
+    + @recap(week, away, home)
+}
+
+fn League.averages(self, week: Int) -> Text {
+  var text = "AVERAGES AND HANDICAPS FOR THE NEXT WEEK Team Bowler Games Pins Avg Hcp"
+  regulars = @teams().flat_map(team => @members.filter(member => member.team == team))
+  for Member { name, team, .. } in regulars + @members.filter(member => member.team is none) {
+    games = @games_before(week + 1, name)
+    text += " {team else "(sub)"} {name} {games.size} {games.sum()}"
+    text += " {@average(week + 1, name)} {@handicap(week + 1, name)}"
+  }
+
+  text
+}
+
+pub fn single_spaced(text: Str) -> Text { text.words().list().join(" ") }
 
 // The whole report, with one space between its words.
 pub fn League.report(self, week: Int) -> Text {
-  var text = "WEEK {week} Handicap: {@percent}% of {@base}. Absent (a): average less {@penalty}. "
-    + "Points: {@game_points} a game, {@series_points} a series. {@standings(week)}"
-  for (home, away) in pairings(week) {
-    text += "MATCH: T{home} {halved(@half_points(week, home, away).sum())}, "
-    text += "T{away} {halved(@half_points(week, away, home).sum())} "
-    text += @recap(week, home, away) + @recap(week, away, home)
-  }
-
-  text += "AVERAGES AND HANDICAPS FOR THE NEXT WEEK Team Bowler Games Pins Avg Hcp"
-  for who in 0..8 {
-    games = @games_before(week + 1, who)
-    text += " T{who / 2} B{who} {games.size} {games.sum()}"
-    text += " {@average(week + 1, who)} {@handicap(week + 1, who)}"
-  }
-
-  text
+  title = if week == 0 { "BEFORE THE SEASON" } else { "WEEK {week}" }
+  matches = @fixtures.filter(each => each.week == week).map(each => @match_section(each))
+  "{title} Handicap: {from_hundredths(@terms.percent)}% of {@terms.base}. "
+    + "Absent (a): average less {@terms.penalty}. "
+    + "Points: {from_hundredths(@terms.game_points)} a game, "
+    + "{from_hundredths(@terms.series_points)} a series. "
+    + "{@standings(week)}{matches.join("")}{@averages(week)}"
 }

@@ -1,0 +1,124 @@
+// Draws small leagues for the model. Each file's rows are in no order.
+import random { Rng }
+import ./model { Card, Fixture, League, Member, Terms }
+
+// In a close league everyone bowls much the same, so that there are ties.
+fn draw_pins(edit rng: Rng, is_close: Bool) -> Int {
+  if is_close { return rng.between(150, 151) }
+  if rng.chance(0.1) { 300 * rng.below(2) } else { rng.between(0, 300) }
+}
+
+fn draw_members(edit rng: Rng, team_size: Int, is_close: Bool) -> List<Member> {
+  var teams = List<Text?>()
+  for team in 0..rng.between(2, 5) { teams.grow_by(team_size, "T{team}") }
+  teams.grow_by(rng.below(3), none)
+  rng.shuffle(edit teams)
+  List.filled_by(teams.size, at => Member {
+    name: "B{at}",
+    team: teams[at],
+    starting: draw_pins(edit rng, is_close),
+  })
+}
+
+// Any two teams may meet in a week, so a team may have no match or several. Some weeks are skipped.
+fn draw_fixtures(edit rng: Rng, teams: [Text]) -> List<Fixture> {
+  var fixtures = List<Fixture>(), week = 0
+  for _ in 0..rng.between(1, 5) {
+    week += if rng.chance(0.2) { rng.between(2, 9) } else { 1 }
+    order = rng.sample(teams, teams.size)
+    for at, home in order {
+      for away in order[..at] {
+        if rng.below(teams.size) < 2 { fixtures.push(Fixture { week, home, away }) }
+      }
+    }
+  }
+
+  rng.shuffle(edit fixtures)
+  fixtures
+}
+
+// The two teams' own members bowl, unless someone else stands in or they change sides.
+fn draw_cards(edit rng: Rng, league: League, fixture: Fixture, is_close: Bool) -> List<Card> {
+  Fixture { week, home, away } = fixture
+  var bowlers = league.members.filter(each => each.team == home)
+    + league.members.filter(each => each.team == away)
+    + league.members.filter(each => each.team != home and each.team != away)
+  if rng.chance(0.4) {
+    bowlers.swap(rng.below(2 * league.team_size), rng.below(bowlers.size))
+  }
+
+  List.filled_by(2 * league.team_size, at => {
+    (team, opponent) = if at < league.team_size { (home, away) } else { (away, home) }
+    var games = List<Int?>()
+    for _ in 0..league.games {
+      games.push(if rng.chance(0.2) { none } else { draw_pins(edit rng, is_close) })
+    }
+
+    Card { week, team, opponent, bowler: bowlers[at].name, games }
+  })
+}
+
+// Draws a league in which every match has been bowled.
+pub fn whole_season(edit rng: Rng, terms: Terms) -> League {
+  is_close = rng.chance(0.3)
+  team_size = rng.between(1, 3)
+  members = draw_members(edit rng, team_size, is_close)
+  var league = League {
+    terms,
+    games: rng.between(1, 4),
+    team_size,
+    members,
+    fixtures: [],
+    cards: [],
+  }
+
+  league.fixtures = draw_fixtures(edit rng, league.teams())
+  league.cards =
+    league.fixtures.flat_map(fixture => draw_cards(edit rng, league, fixture, is_close))
+  rng.shuffle(edit league.cards)
+  league
+}
+
+// Returns the league with the scores of just these matches.
+pub fn scored_for(league: League, bowled: [Fixture]) -> League {
+  League { ..league, cards: league.cards.filter(card => bowled.any(each => each.has(card))) }
+}
+
+// Returns the league as it was at some point, perhaps with only a part of that week scored.
+pub fn part_way(edit rng: Rng, league: League) -> League {
+  week = rng.between(1, league.latest_week() + 1)
+  scored_for(
+    league,
+    league.fixtures.filter(each => each.week < week or (each.week == week and rng.chance(0.5))),
+  )
+}
+
+test "the drawn leagues often have each case that the report treats differently" {
+  terms = Terms { base: 200, percent: 9000, penalty: 10, game_points: 200, series_points: 100 }
+  var rng = random.new(1)
+  leagues = List.filled_by(100, _ => part_way(edit rng, whole_season(edit rng, terms)))
+  for matches_in_a_week in 0..=2 {
+    expect 20 <= leagues.count(
+      league => league.cards.any(
+        card => league.teams()
+          .any(team => league.opponents(card.week, team).size == matches_in_a_week)
+      )
+    )
+  }
+
+  // A substitute who has no team, and one from another team.
+  for has_team in [false, true] {
+    expect 10 <= leagues.count(league => league.cards.any(card => {
+      own_team = league.member(card.bowler).team
+      own_team != card.team and (own_team is not none) == has_team
+    }))
+  }
+
+  // A week that's partly scored, and a tied series.
+  expect 10 <= leagues.count(
+    league => league.fixtures.any(
+      each => each.week == league.latest_week() and not league.is_bowled(each)
+    )
+  )
+  expect 3 <= leagues.count(league => league.report(league.latest_week()).contains(" 0.5 "))
+}
