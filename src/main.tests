@@ -2,7 +2,7 @@
 import random
 import server/scenarios { CommandResult, run_command, start_command, write_file }
 import ./drawn
-import ./model { League, Terms }
+import ./model { Fixture, League, Terms }
 
 const rules_csv: Str = embed "../example/rules.csv"
 const roster_csv: Str = embed "../example/roster.csv"
@@ -117,6 +117,60 @@ test "every week's whole report matches a plain model" (terms: Terms, seed: u64)
       }
     }
   )
+}
+
+// The text of each match that has scores, from the report of its week.
+fn printed_matches(league: League) -> List<Text> {
+  var matches = List<Text>()
+  for week in Set.of(league.cards.map(card => card.week)) {
+    text = run_command("l --week {week}").stdout.cut_text("AVERAGES").0
+    for section in text.split_text("MATCH: ").list()[1..] {
+      if not section.contains("no scores yet") { matches.push("week {week}: {section}") }
+    }
+  }
+
+  matches
+}
+
+fn expect_refusal(reason: Str) {
+  run = run_command("l")
+  expect run.exit_code == 1 and run.stdout == ""
+  expect run.stderr.starts_with("league: scores.csv") and run.stderr.contains(reason)
+}
+
+// The secretary enters matches in batches, often out of turn, and takes back a batch that's
+// refused. The new rows land anywhere among the old ones.
+test "adding rows to an accepted file changes no old match" (terms: Terms, seed: u64)
+    with scenarios {
+  var rng = random.new(seed)
+  whole = drawn.whole_season(edit rng, terms)
+  var batches = List.filled_by(6, _ => {
+    week = rng.between(0, whole.latest_week())
+    whole.fixtures.filter(each => each.week <= week and rng.chance(0.7))
+  })
+
+  batches.push(whole.fixtures)
+
+  with_example(() => {
+    var entered = List<Fixture>(), old_matches = List<Text>()
+    for batch in batches {
+      league = drawn.scored_for(whole, entered + batch)
+      write_league(league)
+      if run_command("l").exit_code != 0 {
+        expect league.has_gap()
+        expect_refusal("has no scores, but week {league.latest_week()} does")
+        continue
+      }
+
+      matches = printed_matches(league)
+      for old_match in old_matches { expect matches.has(old_match) }
+      expect not league.has_gap()
+      entered += batch
+      old_matches = matches
+    }
+
+    expect old_matches.size == whole.fixtures.size
+  })
 }
 
 table LeagueFile | path: Str        | text: Str {

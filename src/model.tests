@@ -51,6 +51,10 @@ pub fn League.is_bowled(self, fixture: Fixture) -> Bool { @cards.any(card => fix
 // This is 0 before the season.
 pub fn League.latest_week(self) -> Int { @cards.map(card => card.week).max() else 0 }
 
+pub fn League.has_gap(self) -> Bool {
+  @fixtures.any(each => not @is_bowled(each) and @cards.any(card => card.week > each.week))
+}
+
 fn from_thousandths(number: Int) -> Text {
   var text = "{number / 1000}.{(number % 1000).zero_pad(3)}"
   while text.ends_with("0") { _ = text.pop() }
