@@ -1,8 +1,8 @@
 // These tests run the real main on a simulated machine, with the example league in the folder l/.
-import random
+import random { Rng }
 import server/scenarios { CommandResult, run_command, start_command, write_file }
 import ./drawn
-import ./model { Fixture, League, Terms }
+import ./model { Card, Fixture, League, Member, Terms }
 
 const rules_csv: Str = embed "../example/rules.csv"
 const roster_csv: Str = embed "../example/roster.csv"
@@ -171,6 +171,74 @@ test "adding rows to an accepted file changes no old match" (terms: Terms, seed:
 
     expect old_matches.size == whole.fixtures.size
   })
+}
+
+type Slip =
+  | missing_row
+  | missing_team
+  | repeated_row
+  | repeated_name
+  | extra_bowler
+  | missing_game
+  | impossible_game
+  | unscheduled_week
+
+// Makes the slip at the card in position `at`, and returns a part of the message that it should
+// get.
+fn make_slip(edit league: League, slip: Slip, at: Size, edit rng: Rng) -> Text {
+  card = copy league.cards[at]
+  fixture = league.fixtures.first_where(each => each.has(card)) else panic("a card has a match")
+  match slip {
+    :missing_row => {
+      league.cards.remove(at)
+      "{card.team} has {league.team_size - 1} bowler"
+    }
+    :missing_team => {
+      league.cards.retain(other => not (fixture.has(other) and other.team == card.team))
+      "{card.team} has 0 bowlers"
+    }
+    :repeated_row => {
+      league.cards.insert(rng.between(0, league.cards.size), card)
+      "{card.bowler} is already in this match"
+    }
+    :repeated_name => {
+      others = league.cards.filter(other => fixture.has(other) and other != card)
+      league.cards[at].bowler = others[rng.below(others.size)].bowler
+      "{league.cards[at].bowler} is already in this match"
+    }
+    :extra_bowler => {
+      league.members.push(Member { name: "Guest", team: none, starting: 150 })
+      league.cards.insert(rng.between(0, league.cards.size), Card { ..card, bowler: "Guest" })
+      "{card.team} has {league.team_size + 1} bowlers"
+    }
+    :missing_game => {
+      _ = league.cards[at].games.pop()
+      "line {at + 2}: the game {league.games} column has \"\""
+    }
+    :impossible_game => {
+      (game, pins) = (rng.below(league.games), [-1, 301][rng.below(2)])
+      league.cards[at].games[game] = pins
+      "line {at + 2}: the game {game + 1} column has \"{pins}\""
+    }
+    :unscheduled_week => {
+      league.cards[at].week = 99
+      "line {at + 2}: {card.team} has no match in week 99"
+    }
+  }
+}
+
+test "any one slip in a league's scores is reported" (terms: Terms, seed: u64) with scenarios {
+  var rng = random.new(seed)
+  league = drawn.part_way(edit rng, drawn.whole_season(edit rng, terms))
+  if league.cards.is_empty() { return }
+  with_example(
+    () => for slip in Slip.all {
+      var mistaken = copy league
+      reason = make_slip(edit mistaken, slip, rng.below(league.cards.size), edit rng)
+      write_league(mistaken)
+      expect_refusal(reason)
+    }
+  )
 }
 
 table LeagueFile | path: Str        | text: Str {
