@@ -1,8 +1,10 @@
 // These tests run the real main on a simulated machine, with the example league in the folder l/.
+import printf
 import random { Rng }
 import server/scenarios { CommandResult, run_command, start_command, write_file }
 import ./drawn
 import ./model { Card, Fixture, League, Member, Terms }
+import ./model_reader
 
 const rules_csv: Str = embed "../example/rules.csv"
 const roster_csv: Str = embed "../example/roster.csv"
@@ -248,22 +250,34 @@ table LeagueFile | path: Str        | text: Str {
   scores         | "l/scores.csv"   | scores_csv
 }
 
-// Changes one byte of a file, or cuts the file short there.
-test "a damaged file gets a report or a message, and never a crash" (
+// Changes one byte of a file, or cuts the file short there. If the files still make a league, the
+// report has to be that league's.
+fn check_damaged(file: LeagueFile, at: Size, new_byte: u8?) {
+  var files = LeagueFile.all.map(each => copy each.text.bytes)
+  edit damaged = files[Int(file)]
+  if new_byte is some(byte) { damaged[at] = byte } else { damaged.truncate(at) }
+  write_file(file.path, damaged)
+
+  run = run_single_spaced("l")
+  if model_reader.read(files[0], files[1], files[2], files[3]) is some(league) {
+    expected = printf.replace_control_chars(league.report(league.latest_week()))
+    expect run == CommandResult { stdout: model.single_spaced(expected) }
+  } else {
+    expect run.exit_code == 1 and run.stdout == "" and run.stderr.contains(".csv")
+  }
+}
+
+test "a damaged file gets the right report or a message, and never a crash" (
   file: LeagueFile,
   position: u16,
   new_byte: u8?,
 ) with scenarios {
-  var damaged = copy file.text.bytes
-  at = Int(position) % damaged.size
-  if new_byte is some(byte) { damaged[at] = byte } else { damaged.truncate(at) }
-  with_example(() => {
-    write_file(file.path, damaged)
-    run = run_command("l")
-    if run.exit_code == 0 {
-      expect run.stdout.contains("STANDINGS") and run.stderr == ""
-    } else {
-      expect run.exit_code == 1 and run.stdout == "" and run.stderr.contains(".csv")
-    }
-  })
+  with_example(() => check_damaged(file, Int(position) % file.text.size, new_byte))
+}
+
+// Few random bytes leave a league that can be read, but these often do.
+test "a likely typo at any place gets the right report or a message" with scenarios {
+  file = each(LeagueFile.all)
+  typo: u8? = each(none, '0', '1', '2', 'a', ' ', ',', '\n')
+  with_example(() => for at in 0..file.text.size { check_damaged(file, at, typo) })
 }
