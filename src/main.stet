@@ -36,9 +36,7 @@ fn report_on(folder: Path, chosen_week: Week?) -> Text {
     fail Problem { file: scores_file.name, line: none, message: "week {week} has no scores" }
   }
 
-  var league = Season.new(rules, roster.teams, roster.bowlers)
-  for played in matches { league.add(played) }
-
+  league = Season.new(rules, roster.teams, roster.bowlers, matches)
   latest_week: Int = matches.map(played => Int(played.week)).max() else 0
   report.for_week(league, matchups, if chosen_week is some(week) { week } else { latest_week })
 }

@@ -11,6 +11,8 @@ pub type Roster {
   team_positions: Map<Text, Size> = Map(),
   bowler_positions: Map<Text, Size> = Map(),
 }
+  // A season has to start with no games.
+  claim every member in @bowlers { member.history.is_empty() }
 
 pub fn read(text: Str) -> Roster {
   var roster = Roster {}

@@ -16,9 +16,31 @@ pub type Season {
   pub readonly bowlers: List<Bowler>,
   pub readonly matches: List<Match> = [],
 }
+  // After any week, a bowler's games and pins are just those that they bowled in its matches so
+  // far.
+  claim every at, member in @bowlers {
+    every week: Int {
+      games_in(member, week) == games_through(at, @matches, week)
+        and pins_in(member, week) == pins_through(at, @matches, week)
+    }
+  }
 
-pub fn Season.new(rules: Rules, take teams: List<Text>, take bowlers: List<Bowler>) -> Season {
-  Season { rules, teams, bowlers }
+pub fn Season.new(
+  rules: Rules,
+  take teams: List<Text>,
+  take bowlers: List<Bowler>,
+  matches: [Match] = [],
+) -> Season {
+  proved require every member in bowlers { member.history.is_empty() }
+  claim result.rules == rules, result.teams == teams, result.matches == matches
+  claim result.bowlers.size == bowlers.size
+  claim every at, member in result.bowlers {
+    member.starting_average == bowlers[at].starting_average
+  }
+
+  var season = Season { rules, teams, bowlers }
+  for played in matches { season.add(played) }
+  season
 }
 
 // The spec's terms, for claims: how many games a bowler really bowled in these lines, and their
@@ -37,6 +59,23 @@ spec fn pins_of(game: Game) -> Int {
 
 spec fn pins_by(bowler: Int, lines: [Line]) -> Int {
   lines.sum(line => if line.bowler == bowler { line.games.sum(game => pins_of(game)) } else { 0 })
+}
+
+// The same, in the matches of the weeks up to and including `week`.
+spec fn games_through(bowler: Int, matches: [Match], week: Int) -> Int {
+  matches.sum(played => if played.week <= week {
+    games_by(bowler, played.home.lines) + games_by(bowler, played.away.lines)
+  } else {
+    0
+  })
+}
+
+spec fn pins_through(bowler: Int, matches: [Match], week: Int) -> Int {
+  matches.sum(played => if played.week <= week {
+    pins_by(bowler, played.home.lines) + pins_by(bowler, played.away.lines)
+  } else {
+    0
+  })
 }
 
 // From `week` on, `after` has this many more games and pins than `before`. Earlier weeks are the
@@ -71,7 +110,7 @@ fn record_lines(edit bowlers: List<Bowler>, week: Week, lines: [Line]) {
 }
 
 pub fn Season.add(edit self, played: Match) {
-  claim @matches == old @matches + [played], @rules == old @rules
+  claim @matches == old @matches + [played], @rules == old @rules, @teams == old @teams
   claim @bowlers.size == (old @bowlers).size
 
   // Each bowler gains just the games that they bowled in it, so no absentee score enters an
@@ -89,6 +128,19 @@ pub fn Season.add(edit self, played: Match) {
   record_lines(edit @bowlers, played.week, played.home.lines)
   record_lines(edit @bowlers, played.week, played.away.lines)
   @matches.push(played)
+}
+
+// A bowler's average is their pins over their games in the season's matches so far.
+pub proof fn averages_come_from_the_matches(season: Season, bowler: Size, week: Int) {
+  require bowler < season.bowlers.size
+
+  spec games = games_through(bowler, season.matches, week)
+  claim season.bowlers[bowler].average_after(week)
+    == if games == 0 {
+      season.bowlers[bowler].starting_average
+    } else {
+      pins_through(bowler, season.matches, week) / games
+    }
 }
 
 // Pairs each line's games with the average that its bowler came into the week with.

@@ -10,16 +10,15 @@ fn ann_against_bob(week: Week, ann: Game, bob: Game) -> Match {
 }
 
 fn season_of(matches: [Match]) -> Season {
-  var season = Season.new(
+  Season.new(
     usual_rules,
     ["Aces", "Bears"],
     [
       Bowler { name: "Ann", team: 0, starting_average: 150 },
       Bowler { name: "Bob", team: 1, starting_average: 180 },
     ],
+    matches,
   )
-  for played in matches { season.add(played) }
-  season
 }
 
 fn Season.averages_in(self, played: Match) -> List<Score> {
