@@ -25,6 +25,8 @@ pub spec fn pins_in(bowler: Bowler, week: Int) -> Int {
 }
 
 pub spec fn average_in(bowler: Bowler, week: Int) -> Int {
+  claim 0 <= result <= perfect_game
+
   games = games_in(bowler, week)
   if games == 0 { bowler.starting_average } else { pins_in(bowler, week) / games }
 }

@@ -28,7 +28,7 @@ spec fn total_of(rules: Rules, team: [Entry], game: Int) -> Int {
   team.sum(entry => counts_as(rules, entry, game))
 }
 
-spec fn series_of(rules: Rules, team: [Entry], games: Int) -> Int {
+pub spec fn series_of(rules: Rules, team: [Entry], games: Int) -> Int {
   if games <= 0 {
     0
   } else {
@@ -59,6 +59,42 @@ pub spec fn is_right(played: Outcome, rules: Rules, team: [Entry], opponent: [En
       each_game.total == total_of(rules, team, game)
         and is_fair(each_game, rules.game_points, total_of(rules, opponent, game))
     }
+}
+
+// A team's part of `value`, in the units of Points.
+spec fn share_of(value: PointValue, total: Int, opponent_total: Int) -> Int {
+  if total > opponent_total {
+    value.units * 10
+  } else if total == opponent_total {
+    value.units * 5
+  } else {
+    0
+  }
+}
+
+// All that a team wins in a match, in the units of Points.
+pub spec fn points_of(rules: Rules, team: [Entry], opponent: [Entry]) -> Int {
+  games = rules.games_per_match
+  range_list(0, games).sum(
+    game => share_of(
+      rules.game_points,
+      total_of(rules, team, game),
+      total_of(rules, opponent, game),
+    )
+  )
+    + share_of(
+      rules.series_points,
+      series_of(rules, team, games),
+      series_of(rules, opponent, games),
+    )
+}
+
+// A team's points add up to its own share, and those that it lost to its opponent's.
+pub spec fn adds_up(played: Outcome, rules: Rules, team: [Entry], opponent: [Entry]) -> Bool {
+  played.games.sum(game => game.points.units) + played.series.points.units
+      == points_of(rules, team, opponent)
+    and played.games.sum(game => game.points_lost.units) + played.series.points_lost.units
+      == points_of(rules, opponent, team)
 }
 
 // What a game counts for before the handicap is added.
@@ -93,6 +129,7 @@ fn contest(value: PointValue, total: Int, opponent_total: Int) -> Contest {
 // Returns how `team` did against `opponent`.
 fn outcome(rules: Rules, team: [Entry], opponent: [Entry]) -> Outcome {
   claim is_right(result, rules, team, opponent)
+  claim adds_up(result, rules, team, opponent)
 
   var games = List<Contest>(), series = 0, opponent_series = 0
   for game in 0..rules.games_per_match {
@@ -109,6 +146,7 @@ fn outcome(rules: Rules, team: [Entry], opponent: [Entry]) -> Outcome {
 // Returns the home team's outcome, and then the away team's.
 pub fn score_match(rules: Rules, home: [Entry], away: [Entry]) -> (Outcome, Outcome) {
   claim is_right(result.0, rules, home, away), is_right(result.1, rules, away, home)
+  claim adds_up(result.0, rules, home, away), adds_up(result.1, rules, away, home)
 
   // No point is lost or made up, in any game or in the series.
   claim every game in 0..rules.games_per_match {

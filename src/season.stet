@@ -143,8 +143,21 @@ pub proof fn averages_come_from_the_matches(season: Season, bowler: Size, week: 
     }
 }
 
+// Each line's games, with the average that its bowler had after the week before.
+pub spec fn entries_in(bowlers: [Bowler], week: Int, lineup: Lineup) -> [Entry] {
+  lineup.lines.map(line => Entry {
+    average: if bowlers.get(line.bowler) is some(member) {
+      average_in(member, week - 1)
+    } else {
+      0
+    },
+    games: line.games,
+  })
+}
+
 // Pairs each line's games with the average that its bowler came into the week with.
 pub fn Season.entries(self, week: Week, lineup: Lineup) -> List<Entry> {
+  claim result == entries_in(@bowlers, week, lineup)
   claim result.size == lineup.lines.size
   claim every at, line in lineup.lines {
     result[at].games == line.games
@@ -159,10 +172,11 @@ pub fn Season.entries(self, week: Week, lineup: Lineup) -> List<Entry> {
 
 // Returns the home team's outcome, and then the away team's.
 pub fn Season.outcomes(self, played: Match) -> (Outcome, Outcome) {
-  spec home = @entries(played.week, played.home)
-  spec away = @entries(played.week, played.away)
+  spec home = entries_in(@bowlers, played.week, played.home)
+  spec away = entries_in(@bowlers, played.week, played.away)
   claim scoring.is_right(result.0, @rules, home, away)
   claim scoring.is_right(result.1, @rules, away, home)
+  claim scoring.adds_up(result.0, @rules, home, away), scoring.adds_up(result.1, @rules, away, home)
 
   scoring.score_match(
     @rules,

@@ -1,7 +1,7 @@
 // Adds up each team's points, and ranks the teams.
 import ./league_rules { Points }
-import ./scoring { Outcome }
-import ./season { Season }
+import ./scoring { Outcome, points_of, series_of }
+import ./season { Lineup, Match, Season, entries_in }
 
 // `pins` includes handicaps and absentee scores.
 pub data Standing { team: Size, won: Points = 0, lost: Points = 0, pins: Int = 0 }
@@ -21,6 +21,9 @@ fn rank(team_count: Size, results: [Standing]) -> List<Standing> {
   claim every team in 0..team_count { result.count(row => row.team == team) == 1 }
   claim every row in result {
     row.won.units == results.sum(each => if each.team == row.team { each.won.units } else { 0 })
+      and row.lost.units
+        == results.sum(each => if each.team == row.team { each.lost.units } else { 0 })
+      and row.pins == results.sum(each => if each.team == row.team { each.pins } else { 0 })
   }
 
   claim every at in 1..result.size { not result[at].is_ahead_of(result[at - 1]) }
@@ -42,9 +45,97 @@ fn one_match(team: Size, outcome: Outcome) -> Standing {
   Standing { team, won: outcome.points(), lost: outcome.points_lost(), pins: outcome.series.total }
 }
 
+// The spec's terms, for claims: what one side of a match takes from the other, in the units of
+// Points, and its pins.
+spec fn points_taken(season: Season, week: Int, side: Lineup, other: Lineup) -> Int {
+  points_of(
+    season.rules,
+    entries_in(season.bowlers, week, side),
+    entries_in(season.bowlers, week, other),
+  )
+}
+
+spec fn pins_scored(season: Season, week: Int, side: Lineup) -> Int {
+  series_of(season.rules, entries_in(season.bowlers, week, side), season.rules.games_per_match)
+}
+
+// A team's part of a match's two amounts, which is 0 if it didn't play or the match is after
+// `week`.
+spec fn part_of(played: Match, team: Int, week: Int, home: Int, away: Int) -> Int {
+  if played.week > week { return 0 }
+  (if played.home.team == team { home } else { 0 })
+    + (if played.away.team == team { away } else { 0 })
+}
+
+spec fn won_by(season: Season, matches: [Match], team: Int, week: Int) -> Int {
+  matches.sum(
+    played => part_of(
+      played,
+      team,
+      week,
+      points_taken(season, played.week, played.home, played.away),
+      points_taken(season, played.week, played.away, played.home),
+    )
+  )
+}
+
+spec fn lost_by(season: Season, matches: [Match], team: Int, week: Int) -> Int {
+  matches.sum(
+    played => part_of(
+      played,
+      team,
+      week,
+      points_taken(season, played.week, played.away, played.home),
+      points_taken(season, played.week, played.home, played.away),
+    )
+  )
+}
+
+spec fn pins_by(season: Season, matches: [Match], team: Int, week: Int) -> Int {
+  matches.sum(
+    played => part_of(
+      played,
+      team,
+      week,
+      pins_scored(season, played.week, played.home),
+      pins_scored(season, played.week, played.away),
+    )
+  )
+}
+
 pub fn standings_after(season: Season, week: Int) -> List<Standing> {
+  claim result.size == season.teams.size
+  claim every team in 0..season.teams.size { result.count(row => row.team == team) == 1 }
+
+  // A team has the points and the pins of all its matches up to that week, and of no others.
+  claim every row in result {
+    row.won.units == won_by(season, season.matches, row.team, week)
+      and row.lost.units == lost_by(season, season.matches, row.team, week)
+      and row.pins == pins_by(season, season.matches, row.team, week)
+  }
+
+  // No team is below one with fewer points, or with the same points and fewer pins.
+  claim every at in 1..result.size {
+    (result[at].won.units, result[at].pins) <= (result[at - 1].won.units, result[at - 1].pins)
+  }
+
   var results = List<Standing>()
-  for played in season.matches {
+  for at, played in season.matches {
+    invariant every team: Size {
+      results.sum(each => if each.team == team { each.won.units } else { 0 })
+        == won_by(season, season.matches[..at], team, week)
+    }
+
+    invariant every team: Size {
+      results.sum(each => if each.team == team { each.lost.units } else { 0 })
+        == lost_by(season, season.matches[..at], team, week)
+    }
+
+    invariant every team: Size {
+      results.sum(each => if each.team == team { each.pins } else { 0 })
+        == pins_by(season, season.matches[..at], team, week)
+    }
+
     if played.week > week { continue }
     (home, away) = season.outcomes(played)
     results.push(one_match(played.home.team, home))
