@@ -97,6 +97,15 @@ pub spec fn adds_up(played: Outcome, rules: Rules, team: [Entry], opponent: [Ent
       == points_of(rules, opponent, team)
 }
 
+// All the points of one match, in the units of Points.
+pub spec fn at_stake(rules: Rules) -> Int {
+  (rules.games_per_match * rules.game_points.units + rules.series_points.units) * 10
+}
+
+pub proof fn a_match_gives_out_its_points(rules: Rules, home: [Entry], away: [Entry]) {
+  claim points_of(rules, home, away) + points_of(rules, away, home) == at_stake(rules)
+}
+
 // What a game counts for before the handicap is added.
 pub fn Entry.score(self, rules: Rules, game: Size) -> Score {
   match @games[game] {

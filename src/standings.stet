@@ -1,6 +1,6 @@
 // Adds up each team's points, and ranks the teams.
 import ./league_rules { Points }
-import ./scoring { Outcome, points_of, series_of }
+import ./scoring { Outcome, at_stake, points_of, series_of }
 import ./season { Lineup, Match, Season, entries_in }
 
 // `pins` includes handicaps and absentee scores.
@@ -26,6 +26,7 @@ fn rank(team_count: Size, results: [Standing]) -> List<Standing> {
       and row.pins == results.sum(each => if each.team == row.team { each.pins } else { 0 })
   }
 
+  claim result.sum(row => row.won.units) == results.sum(each => each.won.units)
   claim every at in 1..result.size { not result[at].is_ahead_of(result[at - 1]) }
   claim every at in 1..result.size { result[at].won <= result[at - 1].won }
 
@@ -114,6 +115,10 @@ pub fn standings_after(season: Season, week: Int) -> List<Standing> {
       and row.pins == pins_by(season, season.matches, row.team, week)
   }
 
+  // No point is lost or made up: the teams have, between them, all that those matches had at stake.
+  claim result.sum(row => row.won.units)
+    == season.matches.sum(played => if played.week <= week { at_stake(season.rules) } else { 0 })
+
   // No team is below one with fewer points, or with the same points and fewer pins.
   claim every at in 1..result.size {
     (result[at].won.units, result[at].pins) <= (result[at - 1].won.units, result[at - 1].pins)
@@ -136,7 +141,19 @@ pub fn standings_after(season: Season, week: Int) -> List<Standing> {
         == pins_by(season, season.matches[..at], team, week)
     }
 
+    invariant results.sum(each => each.won.units)
+      == season.matches[..at].sum(each => if each.week <= week {
+        at_stake(season.rules)
+      } else {
+        0
+      })
+
     if played.week > week { continue }
+    proof scoring.a_match_gives_out_its_points(
+      season.rules,
+      entries_in(season.bowlers, played.week, played.home),
+      entries_in(season.bowlers, played.week, played.away),
+    )
     (home, away) = season.outcomes(played)
     results.push(one_match(played.home.team, home))
     results.push(one_match(played.away.team, away))
