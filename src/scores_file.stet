@@ -4,55 +4,53 @@ import ./bowler { Game, Week }
 import ./league_rules { Rules }
 import ./matchups_file { Matchup }
 import ./roster_file { Roster }
-import ./season { Line, Lineup, Match }
-import ./sheet { Row, Sheet }
+import ./score_rows { Mistake, ScoreRow }
+import ./season { Line, Match }
+import ./sheet { Problem, Row, Sheet }
 
 pub const name = "scores.csv"
 
-// The matchups, and the lines that have been read for them so far.
-type Schedule {
-  opponents: Map<(Week, Size), List<Size>> = Map(),    // by week and team
-  lines: Map<(Week, Size, Size), List<Line>> = Map(),  // by week, team and opponent
-}
+type Schedule { opponents: Map<(Week, Size), List<Size>> = Map() }  // by week and team
 
 // Returns the matches that have been bowled, in the order of `matchups`.
 pub fn read(text: Str, rules: Rules, roster: Roster, matchups: [Matchup]) -> List<Match> {
+  rows = read_rows(text, rules, roster, matchups)
+  score_rows.gather(rows, rules, matchups) catch mistake { fail explain(mistake, rules, roster) }
+}
+
+fn read_rows(text: Str, rules: Rules, roster: Roster, matchups: [Matchup]) -> List<ScoreRow> {
   scores = sheet.read(name, text, ["week", "team", "bowler"])
   check_game_columns(scores, rules)
 
-  var schedule = Schedule.new(matchups), latest_week = 0
-  for row in scores.rows {
+  schedule = Schedule.new(matchups)
+  scores.rows.map(row => {
     games = List.filled_by(rules.games_per_match, game => game_in(row, "game {game + 1}"))
-    schedule.add(row, roster, Line { bowler: roster.bowler_in(row), games })
-    latest_week = max(latest_week, row.count("week"))
-  }
-
-  var matches = List<Match>()
-  for matchup in matchups {
-    home = schedule.lineup(matchup.week, matchup.home, matchup.away)
-    away = schedule.lineup(matchup.week, matchup.away, matchup.home)
-    if not home.lines.is_empty() or not away.lines.is_empty() {
-      check_size(home, rules, roster, matchup)
-      check_size(away, rules, roster, matchup)
-      matches.push(Match { week: matchup.week, home, away })
-    } else if matchup.week < latest_week {
-      // Filling this gap later would change the handicaps of matches that are already decided.
-      fail scores.problem(
-        "{matchup.describe(roster)} has no scores, but week {latest_week} does. "
-          + "If it was postponed, move it to a later week in {matchups_file.name}"
-      )
-    }
-  }
-
-  matches
+    line = Line { bowler: roster.bowler_in(row), games }
+    week = row.count("week")
+    team = roster.team_in(row, "team")
+    opponent = schedule.opponent_in(row, roster, week, team)
+    ScoreRow { line_number: row.line, week, team, opponent, line }
+  })
 }
 
-fn check_size(lineup: Lineup, rules: Rules, roster: Roster, matchup: Matchup) {
-  if lineup.lines.size == rules.bowlers_per_team { return }
-  bowlers = lineup.lines.size.with_noun("bowler", "bowlers")
-  message = "{roster.teams[lineup.team]} has {bowlers} in {matchup.describe(roster)}, "
-    + "but needs {rules.bowlers_per_team}, counting absentees"
-  fail sheet.Problem { file: name, line: none, message }
+fn explain(mistake: Mistake, rules: Rules, roster: Roster) -> Problem {
+  match mistake {
+    :repeated(row) => {
+      message = "{roster.bowlers[row.line.bowler].name} is already in this match"
+      Problem { file: name, line: row.line_number, message }
+    }
+    :wrong_size(matchup, lineup) => {
+      bowlers = lineup.lines.size.with_noun("bowler", "bowlers")
+      message = "{roster.teams[lineup.team]} has {bowlers} in {matchup.describe(roster)}, "
+        + "but needs {rules.bowlers_per_team}, counting absentees"
+      Problem { file: name, line: none, message }
+    }
+    :gap(matchup, latest_week) => {
+      message = "{matchup.describe(roster)} has no scores, but week {latest_week} does. "
+        + "If it was postponed, move it to a later week in {matchups_file.name}"
+      Problem { file: name, line: none, message }
+    }
+  }
 }
 
 // Other columns are ignored, but a game that didn't count would go unnoticed.
@@ -89,10 +87,6 @@ fn Schedule.new(matchups: [Matchup]) -> Schedule {
   schedule
 }
 
-fn Schedule.lineup(self, week: Week, team: Size, opponent: Size) -> Lineup {
-  Lineup { team, lines: @lines.get((week, team, opponent)) else [] }
-}
-
 // Returns the opponent of the match that a row belongs to.
 fn Schedule.opponent_in(self, row: Row, roster: Roster, week: Week, team: Size) -> Size {
   opponents = @opponents.get((week, team)) else fail row.problem(
@@ -112,16 +106,4 @@ fn Schedule.opponent_in(self, row: Row, roster: Roster, week: Week, team: Size) 
   }
 
   opponent
-}
-
-fn Schedule.add(edit self, row: Row, roster: Roster, line: Line) {
-  week = row.count("week")
-  team = roster.team_in(row, "team")
-  opponent = @opponent_in(row, roster, week, team)
-  so_far = @lineup(week, team, opponent).lines + @lineup(week, opponent, team).lines
-  if so_far.any(other => other.bowler == line.bowler) {
-    fail row.problem("{roster.bowlers[line.bowler].name} is already in this match")
-  }
-
-  @lines.get_or_insert((week, team, opponent), []).push(line)
 }

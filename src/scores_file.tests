@@ -1,4 +1,5 @@
 import ./samples { small_roster_file, usual_rules }
+import ./season { Lineup }
 
 const schedule = "week,team,opponent\n1,Aces,Bears\n2,Aces,Cats\n2,Bears,Aces\n3,Bears,Cats\n"
 const headings = "week,team,bowler,game 1,game 2,game 3,opponent\n"
