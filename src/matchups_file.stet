@@ -18,6 +18,16 @@ pub fn Matchup.is_for(self, played: Match) -> Bool {
 }
 
 pub fn read(text: Str, roster: Roster) -> List<Matchup> {
+  // No match is listed twice, either way round, since its scores would then count twice.
+  claim if succeeds {
+    every at, matchup in result {
+      matchup.home != matchup.away and every earlier in result[..at] {
+        earlier != matchup
+          and earlier != Matchup { week: matchup.week, home: matchup.away, away: matchup.home }
+      }
+    }
+  }
+
   var matchups = List<Matchup>(), pairings = Set<(Week, Size, Size)>()
   for row in sheet.read(name, text, ["week", "team", "opponent"]).rows {
     week = row.count("week")

@@ -9,16 +9,111 @@ pub data ScoreRow { line_number: Int, week: Week, team: Size, opponent: Size, li
 
 pub type Mistake = repeated(ScoreRow) | wrong_size(Matchup, Lineup) | gap(Matchup, latest_week: Int)
 
+// The spec's terms, for claims.
+spec fn lines_of(rows: [ScoreRow], week: Int, team: Int, opponent: Int) -> [Line] {
+  rows
+    .filter(row => row.week == week and row.team == team and row.opponent == opponent)
+    .map(row => row.line)
+}
+
+pub spec fn is_in(row: ScoreRow, week: Int, home: Int, away: Int) -> Bool {
+  row.week == week
+    and ((row.team == home and row.opponent == away) or (row.team == away and row.opponent == home))
+}
+
+spec fn is_bowled(rows: [ScoreRow], matchup: Matchup) -> Bool {
+  any row in rows { is_in(row, matchup.week, matchup.home, matchup.away) }
+}
+
+// Some bowler has two rows in one match, for either team.
+spec fn has_repeat(rows: [ScoreRow]) -> Bool {
+  any at, row in rows {
+    any earlier in rows[..at] {
+      is_in(earlier, row.week, row.team, row.opponent) and earlier.line.bowler == row.line.bowler
+    }
+  }
+}
+
+// Both teams are all there, or else the match is still to come and no later week has begun.
+spec fn is_in_order(rows: [ScoreRow], rules: Rules, matchup: Matchup) -> Bool {
+  if is_bowled(rows, matchup) {
+    lines_of(rows, matchup.week, matchup.home, matchup.away).size == rules.bowlers_per_team
+      and lines_of(rows, matchup.week, matchup.away, matchup.home).size == rules.bowlers_per_team
+  } else {
+    every row in rows { row.week <= matchup.week }
+  }
+}
+
+pub spec fn is_acceptable(rows: [ScoreRow], rules: Rules, matchups: [Matchup]) -> Bool {
+  not has_repeat(rows) and every matchup in matchups { is_in_order(rows, rules, matchup) }
+}
+
+spec fn matchup_of(played: Match) -> Matchup {
+  Matchup { week: played.week, home: played.home.team, away: played.away.team }
+}
+
+// There's a match for each matchup that has rows, and each team has just its own rows' lines.
+pub spec fn are_matches_of(matches: [Match], rows: [ScoreRow], matchups: [Matchup]) -> Bool {
+  matches.map(played => matchup_of(played)) == matchups.filter(matchup => is_bowled(rows, matchup))
+    and every played in matches {
+      played.home.lines == lines_of(rows, played.week, played.home.team, played.away.team)
+        and played.away.lines == lines_of(rows, played.week, played.away.team, played.home.team)
+    }
+}
+
+spec fn counts_in(row: ScoreRow, played: Match) -> Bool {
+  played.week == row.week
+    and ((played.home.team == row.team
+        and played.away.team == row.opponent
+        and played.home.lines.has(row.line))
+      or (played.away.team == row.team
+        and played.home.team == row.opponent
+        and played.away.lines.has(row.line)))
+}
+
+pub spec fn is_scheduled(row: ScoreRow, matchups: [Matchup]) -> Bool {
+  any matchup in matchups { is_in(row, matchup.week, matchup.home, matchup.away) }
+}
+
+proof fn a_scheduled_row_counts(
+  row: ScoreRow,
+  matches: [Match],
+  rows: [ScoreRow],
+  matchups: [Matchup],
+) {
+  require rows.has(row), is_scheduled(row, matchups), are_matches_of(matches, rows, matchups)
+  claim any played in matches { counts_in(row, played) }
+
+  prove lines_of(rows, row.week, row.team, row.opponent).has(row.line)
+
+  if matchups.first_where(each => is_in(row, each.week, each.home, each.away)) is some(matchup) {
+    prove matchups.filter(each => is_bowled(rows, each)).has(matchup)
+    prove any played in matches { matchup_of(played) == matchup }
+  }
+}
+
 // By week, team and opponent.
 type Lineups { lines: Map<(Week, Size, Size), List<Line>> = Map() }
+
+spec fn Lineups.holds(self, rows: [ScoreRow]) -> Bool {
+  every key: (Week, Size, Size) {
+    (@lines.get(key) else []) == lines_of(rows, key.0, key.1, key.2)
+  }
+}
 
 fn Lineups.get(self, week: Week, team: Size, opponent: Size) -> Lineup {
   Lineup { team, lines: @lines.get((week, team, opponent)) else [] }
 }
 
 fn Lineups.of(rows: [ScoreRow]) -> Lineups {
+  claim fails == has_repeat(rows)
+  claim if succeeds { result.holds(rows) }
+
   var lineups = Lineups {}
-  for row in rows {
+  for at, row in rows {
+    invariant lineups.holds(rows[..at])
+    invariant not has_repeat(rows[..at])
+
     ScoreRow { week, team, opponent, line, .. } = row
     so_far = lineups.get(week, team, opponent).lines + lineups.get(week, opponent, team).lines
     if so_far.any(other => other.bowler == line.bowler) { fail Mistake.repeated(row) }
@@ -30,11 +125,32 @@ fn Lineups.of(rows: [ScoreRow]) -> Lineups {
 
 // Returns the matches that have been bowled, in the order of `matchups`.
 pub fn gather(rows: [ScoreRow], rules: Rules, matchups: [Matchup]) -> List<Match> {
+  proved require every row in rows { is_scheduled(row, matchups) }
+  claim succeeds == is_acceptable(rows, rules, matchups)
+  claim if succeeds { are_matches_of(result, rows, matchups) }
+
+  // No row is dropped, and no match is decided with a team that's short or too large.
+  claim if succeeds {
+    every row in rows {
+      any played in result { counts_in(row, played) }
+    }
+  }
+
+  claim if succeeds {
+    every played in result {
+      played.home.lines.size == rules.bowlers_per_team
+        and played.away.lines.size == rules.bowlers_per_team
+    }
+  }
+
   lineups = Lineups.of(rows)
   latest_week = rows.map(row => Int(row.week)).max() else 0
 
   var matches = List<Match>()
-  for matchup in matchups {
+  for at, matchup in matchups {
+    invariant every done in matchups[..at] { is_in_order(rows, rules, done) }
+    invariant are_matches_of(matches, rows, matchups[..at])
+
     home = lineups.get(matchup.week, matchup.home, matchup.away)
     away = lineups.get(matchup.week, matchup.away, matchup.home)
     if not home.lines.is_empty() or not away.lines.is_empty() {
@@ -45,6 +161,12 @@ pub fn gather(rows: [ScoreRow], rules: Rules, matchups: [Matchup]) -> List<Match
       // Filling this gap later would change the handicaps of matches that are already decided.
       fail Mistake.gap(matchup, latest_week)
     }
+  }
+
+  prove every row in rows {
+    any played in matches { counts_in(row, played) }
+  } by {
+    a_scheduled_row_counts(row, matches, rows, matchups)
   }
 
   matches

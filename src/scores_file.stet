@@ -4,7 +4,7 @@ import ./bowler { Game, Week }
 import ./league_rules { Rules }
 import ./matchups_file { Matchup }
 import ./roster_file { Roster }
-import ./score_rows { Mistake, ScoreRow }
+import ./score_rows { Mistake, ScoreRow, are_matches_of, is_acceptable, is_scheduled }
 import ./season { Line, Match }
 import ./sheet { Problem, Row, Sheet }
 
@@ -14,11 +14,26 @@ type Schedule { opponents: Map<(Week, Size), List<Size>> = Map() }  // by week a
 
 // Returns the matches that have been bowled, in the order of `matchups`.
 pub fn read(text: Str, rules: Rules, roster: Roster, matchups: [Matchup]) -> List<Match> {
+  claim if succeeds { read_rows(text, rules, roster, matchups) succeeds }
+  claim if read_rows(text, rules, roster, matchups) returns rows {
+    if is_acceptable(rows, rules, matchups) {
+      succeeds and are_matches_of(result, rows, matchups)
+    } else {
+      fails
+    }
+  }
+
   rows = read_rows(text, rules, roster, matchups)
   score_rows.gather(rows, rules, matchups) catch mistake { fail explain(mistake, rules, roster) }
 }
 
 fn read_rows(text: Str, rules: Rules, roster: Roster, matchups: [Matchup]) -> List<ScoreRow> {
+  claim if succeeds {
+    every row in result {
+      is_scheduled(row, matchups) and row.line.games.size == rules.games_per_match
+    }
+  }
+
   scores = sheet.read(name, text, ["week", "team", "bowler"])
   check_game_columns(scores, rules)
 
@@ -77,6 +92,16 @@ fn game_in(row: Row, heading: Str) -> Game {
 }
 
 fn Schedule.new(matchups: [Matchup]) -> Schedule {
+  claim every key, opponents in result.opponents {
+    every opponent in opponents {
+      any matchup in matchups {
+        matchup.week == key.0
+          and ((matchup.home, matchup.away) == (key.1, opponent)
+            or (matchup.away, matchup.home) == (key.1, opponent))
+      }
+    }
+  }
+
   var schedule = Schedule {}
   for matchup in matchups {
     Matchup { week, home, away } = matchup
