@@ -1,9 +1,11 @@
 // Gathers the rows of the scores into matches, and refuses any that are missing, repeated or out of
 // turn.
+part added_rows
+
 import ./bowler { Week }
 import ./league_rules { Rules }
 import ./matchups_file { Matchup }
-import ./season { Line, Lineup, Match }
+import ./season { Line, Lineup, Match, Season }
 
 pub data ScoreRow { line_number: Int, week: Week, team: Size, opponent: Size, line: Line }
 

@@ -199,3 +199,41 @@ pub fn new_scores_change_no_old_match(
   season.add(new_match)
   season.outcomes(old_match) == before
 }
+
+// The same rules and starting averages, whatever matches each has.
+pub spec fn start_alike(one: Season, other: Season) -> Bool {
+  one.rules == other.rules
+    and one.bowlers.size == other.bowlers.size
+    and every at, member in one.bowlers {
+      member.starting_average == other.bowlers[at].starting_average
+    }
+}
+
+// Every total and point of a match comes from that match and those of earlier weeks alone.
+pub proof fn only_earlier_weeks_matter(one: Season, other: Season, played: Match) {
+  require start_alike(one, other)
+  require one.matches.filter(each => each.week < played.week)
+    == other.matches.filter(each => each.week < played.week)
+
+  claim if one.outcomes(played) returns first and other.outcomes(played) returns second {
+    first == second
+  }
+
+  prove every at, member in one.bowlers {
+    average_in(member, played.week - 1) == average_in(other.bowlers[at], played.week - 1)
+  } by {
+    later_matches_add_nothing(at, one.matches, played.week)
+    later_matches_add_nothing(at, other.matches, played.week)
+  }
+
+  prove entries_in(one.bowlers, played.week, played.home)
+    == entries_in(other.bowlers, played.week, played.home)
+  prove entries_in(one.bowlers, played.week, played.away)
+    == entries_in(other.bowlers, played.week, played.away)
+}
+
+proof fn later_matches_add_nothing(bowler: Int, matches: [Match], week: Int) {
+  spec earlier = matches.filter(each => each.week < week)
+  claim games_through(bowler, matches, week - 1) == games_through(bowler, earlier, week - 1)
+  claim pins_through(bowler, matches, week - 1) == pins_through(bowler, earlier, week - 1)
+}
