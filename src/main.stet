@@ -28,6 +28,16 @@ fn read_file(folder: Path, name: Str) -> Text {
 }
 
 fn report_on(folder: Path, chosen_week: Week?) -> Text {
+  // The report is of a season that has all the accepted matches, under the rules that checked them.
+  claim before report.for_week(shown, shown_matchups, _) {
+    any scores_file.read(_, used_rules, used_roster, used_matchups) returned accepted {
+      shown.matches == accepted
+        and shown.rules == used_rules
+        and shown.teams == used_roster.teams
+        and shown_matchups == used_matchups
+    }
+  }
+
   rules = rules_file.read(read_file(folder, rules_file.name))
   roster = roster_file.read(read_file(folder, roster_file.name))
   matchups = matchups_file.read(read_file(folder, matchups_file.name), roster)

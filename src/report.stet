@@ -53,6 +53,13 @@ fn standings_table(league: Season, week: Int) -> Text {
 }
 
 fn match_section(league: Season, matchup: Matchup) -> Text {
+  // A matchup is only given the result of those two teams in that week.
+  claim before Season.outcomes(_, scored) {
+    scored.week == matchup.week
+      and scored.home.team == matchup.home
+      and scored.away.team == matchup.away
+  }
+
   home_name = printf.replace_control_chars(league.teams[matchup.home])
   away_name = printf.replace_control_chars(league.teams[matchup.away])
   played = league.matches.first_where(each => matchup.is_for(each))
