@@ -33,6 +33,8 @@ pub proof fn added_rows_change_no_old_match(
   claim if before.outcomes(played) returns was and after.outcomes(played) returns now { was == now }
 
   prove matchups.filter(each => is_bowled(old_rows, each)).has(matchup_of(played))
+
+  // A match that was bowled had full teams, so it can't have gained a line.
   prove every matchup in matchups {
     if is_bowled(old_rows, matchup) { is_settled(matchup, old_rows, new_rows) }
   } by {
@@ -40,12 +42,12 @@ pub proof fn added_rows_change_no_old_match(
     lines_only_grow(old_rows, new_rows, matchup.week, matchup.away, matchup.home)
   }
 
+  // The old rows had no gap, so that goes for every match of an earlier week.
   prove every matchup in matchups {
     if matchup.week < played.week { is_settled(matchup, old_rows, new_rows) }
   }
 
   earlier_matches_agree(old_rows, new_rows, matchups, before.matches, after.matches, played.week)
-  prove matchups.filter(each => is_bowled(new_rows, each)).has(matchup_of(played))
   prove any each in after.matches { matchup_of(each) == matchup_of(played) }
   season.only_earlier_weeks_matter(before, after, played)
 }
@@ -108,9 +110,6 @@ proof fn earlier_matchups(matches: [Match], rows: [ScoreRow], matchups: [Matchup
 
   claim matches.filter(each => each.week < week).map(each => matchup_of(each))
     == matchups.filter(each => each.week < week)
-
-  prove matches.filter(each => each.week < week).map(each => matchup_of(each))
-    == matches.map(each => matchup_of(each)).filter(each => each.week < week)
 
   earlier_matchups_are_kept(rows, matchups, week)
 }

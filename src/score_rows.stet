@@ -87,11 +87,6 @@ proof fn a_scheduled_row_counts(
   claim any played in matches { counts_in(row, played) }
 
   prove lines_of(rows, row.week, row.team, row.opponent).has(row.line)
-
-  if matchups.first_where(each => is_in(row, each.week, each.home, each.away)) is some(matchup) {
-    prove matchups.filter(each => is_bowled(rows, each)).has(matchup)
-    prove any played in matches { matchup_of(played) == matchup }
-  }
 }
 
 // By week, team and opponent.

@@ -219,6 +219,7 @@ pub proof fn only_earlier_weeks_matter(one: Season, other: Season, played: Match
     first == second
   }
 
+  // Each season's averages can be worked out from the earlier matches, which they share.
   prove every at, member in one.bowlers {
     average_in(member, played.week - 1) == average_in(other.bowlers[at], played.week - 1)
   } by {
