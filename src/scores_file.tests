@@ -105,6 +105,7 @@ test "a gap is found after week 1 too, wherever the latest week's rows are in th
 
 test "the game columns have to agree with the rules" {
   expect problem_in("week,team,bowler,game 1,game 2") == `scores.csv: no column is headed "game 3"`
-  expect problem_in("Game 4,{headings}")
-    == "scores.csv: there's a column for game 4, but the rules give 3 per match"
+  game = each(0, 4)
+  expect problem_in("Game {game},{headings}")
+    == "scores.csv: there's a column for game {game}, but the rules give 3 per match"
 }
