@@ -32,16 +32,20 @@ The percentage and the points may have two decimal places.
 - **A substitute** is on the roster, and their scores name the team that they bowled for, in place of the missing bowler's row.
 - **An empty place on a team** can be a made-up bowler, such as "Vacant", who is always absent.
 - **A postponed match** has to be moved, in matchups.csv, to the week in which it's bowled. If a team then has two matches in that week, add an `opponent` column to scores.csv, and fill it in for that team's rows.
-- **A correction** to an old week, a starting average or a rule can change old results, since the whole season is worked out afresh on each run.
+- **A correction** to an old week, a starting average or a rule can change old results, since the whole season is worked out afresh on each run. So can a match that's added to an old week in both matchups.csv and scores.csv.
 
 ## What's proved, and what's only tested
-These are proved of the calculation, for any league:
-- Adding a match changes no total and no point in a match of the same week or an earlier one.
-- The average that's used in a match is the bowler's pins over their games in earlier weeks, with the fraction dropped, or their starting average if there are none. Absences enter no average.
-- A handicap is the percentage of that average's shortfall, with the fraction dropped. A lower average never gets a smaller one.
-- A team's total is its scores, absentee scores and handicaps. The higher total takes the points of a game or a series, a tie halves them, and the two teams' shares add up to what was at stake.
-- Given each match's points, the ranking lists every team once, with the sum of its points, and never below a team with fewer.
+The proofs start from the rows once they've been read, and end at the numbers before they're laid out. They cover any league, in runs that don't crash.
+- **Old matches stay as they were.** If rows are added anywhere in accepted scores, and those are still accepted, each old match has the same lineups, totals and points. This supposes that the rules, the roster and the matchups are unchanged.
+- **Rows that have been read are refused just when** a bowler is in a match twice, a match that has any rows has too few or too many for either team, or a match has none though a later week does. Otherwise every row counts in its own match, which has no other rows and is listed only once.
+- **An average** is the bowler's pins over their games in the season's matches of earlier weeks, with the fraction dropped, or their starting average if there are none. Absences enter no average.
+- **A handicap** is the percentage of that average's shortfall, with the fraction dropped. A lower average never gets a smaller one.
+- **A team's total** is its scores, absentee scores and handicaps. The higher total takes the points of a game or a series, a tie halves them, and the two teams' shares add up to what was at stake.
+- **The standings** list every team once, with the points won, points lost and pins of all its matches up to that week, and never below a team with fewer points, or the same points and fewer pins. The points won add up to all that those matches had at stake.
+- **The report** is made from all the accepted matches, and a matchup is never given the result of another week or other teams.
 
-Reading the files, gathering each match's points for the ranking, and printing the report are only tested, partly by comparing whole reports with a plain model's on generated seasons.
+These are only tested:
+- **Reading the files:** the CSV, the headings, the rules, looking up names, and telling which opponent a row is for. So is refusing a cell that's blank or can't be read, and a row that fits no matchup. Each run checks that a game is from 0 to 300.
+- **Printing:** choosing the week, finding each matchup's result, the place numbers, each bowler's series, the team's handicap row, the layout, the messages and the exit codes.
 
-Each run checks that no score is missing, repeated or out of range, and that no match is left unscored in a week before the latest one. That last check is what stops a late score from changing the weeks after it. These checks are only tested too.
+The tests run the whole command against a plain model, on drawn leagues that have substitutes, teams with no match or several in a week, partly scored weeks and decimals. They also enter those leagues' scores in batches, and make slips in them. With a byte of the example's files damaged, the command has to refuse just what a plain reader does, and otherwise print the model's report. A typo that leaves a possible score can't be noticed.
