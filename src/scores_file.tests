@@ -109,3 +109,11 @@ test "the game columns have to agree with the rules" {
   expect problem_in("Game {game},{headings}")
     == "scores.csv: there's a column for game {game}, but the rules give 3 per match"
 }
+
+test "a heading may be wrapped, or have a no-break space" {
+  space = each("\n", "\u{a0}")
+  expect problem_in("\"Game{space}4\",{headings}")
+    == "scores.csv: there's a column for game 4, but the rules give 3 per match"
+  expect matches_in(headings.replace("game 1", "\"game{space}1\"") + week_1)
+    == matches_in(headings + week_1)
+}
