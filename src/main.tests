@@ -281,3 +281,43 @@ test "a likely typo at any place gets the right report or a message" with scenar
   typo: u8? = each(none, '0', '1', '2', 'a', ' ', ',', '\n')
   with_example(() => for at in 0..file.text.size { check_damaged(file, at, typo) })
 }
+
+// Every character that Unicode counts as a space, and the underscore.
+const gaps = "_ \t\n\u{b}\u{c}\r\u{85}\u{a0}\u{1680}\u{2000}\u{2001}\u{2002}\u{2003}\u{2004}"
+  + "\u{2005}\u{2006}\u{2007}\u{2008}\u{2009}\u{200a}\u{2028}\u{2029}\u{202f}\u{205f}\u{3000}"
+
+// Returns a quoted cell with the same words, in any case and with any gaps.
+fn retyped(edit rng: Rng, words: Str) -> Text {
+  choices = gaps.char_list()
+  var cell = ""
+  for word in words.words() {
+    cell.add(if rng.chance(0.5) { word.upper_ascii() } else { Text(word) })
+    for _ in 0..rng.below(3) { cell.push_char(choices[rng.below(choices.size)]) }
+  }
+
+  "\"{cell}\""
+}
+
+test "how headings and rule names are spaced makes no difference" (seed: u64) with scenarios {
+  var rng = random.new(seed)
+  with_example(() => {
+    expected = run_command("l").stdout
+    for file in LeagueFile.all {
+      var lines = List<Text>()
+      for at, line in file.text.lines() {
+        var cells = line.split(',').map(cell => Text(cell))
+        for column in 0..cells.size {
+          if at == 0 or (file is :rules and column == 0) {
+            cells[column] = retyped(edit rng, cells[column])
+          }
+        }
+
+        lines.push(cells.join(","))
+      }
+
+      write_file(file.path, lines.join("\n"))
+    }
+
+    expect run_command("l") == CommandResult { stdout: expected }
+  })
+}

@@ -9,7 +9,14 @@ type Cells = Map<Text, Text>
 
 data Table { headings: List<Text>, rows: List<Cells> }
 
-fn key(heading: Str) -> Text { heading.lower_ascii().replace(" ", "").replace("_", "") }
+fn key(heading: Str) -> Text {
+  heading.chars
+    .filter(c => not c.is_space())
+    .map(c => "{c}")
+    .join("")
+    .replace("_", "")
+    .lower_ascii()
+}
 
 fn has_repeats<T: Equal>(items: [T]) -> Bool {
   items.any(item => items.count(other => other == item) > 1)
