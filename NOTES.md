@@ -20,7 +20,7 @@ Each has the answer that the program follows until the owner says otherwise.
 7. A missing, repeated or impossible score is reported, and never quietly decides a match.
 
 ## Other rules
-- Names are matched without regard to case or to spaces at either end, and are printed as the roster first spells them. Headings and rule names also ignore spaces and underscores.
+- Names are matched without regard to case or to spaces at either end, and are printed as the roster first spells them. Headings and rule names also ignore underscores and spaces of any kind, including line breaks.
 - Blank rows and columns with other headings are ignored. A cell under no heading is refused, and so is a column for a game that the rules don't have.
 - A bowler may bowl in several matches in a week, for any team, but only once in each. Two teams meet at most once a week.
 - A team with no matchup in a week gets no points, and scores for it are refused.

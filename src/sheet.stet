@@ -14,8 +14,15 @@ pub type Row { file: Text, pub readonly line: Int, cells: Map<Text, Text> }
 
 pub type Sheet { file: Text, pub readonly headings: List<Text>, pub readonly rows: List<Row> }
 
-// So that "Game 1", "game_1" and "game1" are the same heading.
-pub fn heading_key(heading: Str) -> Text { heading.lower_ascii().replace(" ", "").replace("_", "") }
+// So that "Game 1", "game_1" and "game1" are the same heading, even if it's wrapped in its cell.
+pub fn heading_key(heading: Str) -> Text {
+  var key = ""
+  for c in heading.chars {
+    if not c.is_space() and c != '_' { key.push_char(c.lower_ascii()) }
+  }
+
+  key
+}
 
 // Blank rows are skipped, and cells that are missing from the end of a row are blank.
 pub fn read(file: Str, text: Str, required: [Str]) -> Sheet {
