@@ -117,3 +117,9 @@ test "a heading may be wrapped, or have a no-break space" {
   expect matches_in(headings.replace("game 1", "\"game{space}1\"") + week_1)
     == matches_in(headings + week_1)
 }
+
+test "a game's column isn't overlooked for how its number is written" {
+  expect problem_in("Game #4,{headings}")
+    == "scores.csv: there's a column for game 4, but the rules give 3 per match"
+  expect problem_in("game 01,{headings}") == "scores.csv: two columns are for game 1"
+}
