@@ -22,6 +22,12 @@ fn has_repeats<T: Equal>(items: [T]) -> Bool {
   items.any(item => items.count(other => other == item) > 1)
 }
 
+fn is_game(heading: Str) -> Bool {
+  rest = heading.strip_prefix("game") else return false
+  [digits] = rest.split_in(ascii_set("#+-.:()")).filter(part => part != "") else return false
+  digits.bytes.all(byte => byte.is_digit())
+}
+
 fn read_table(file: [u8], required: [Str]) -> Table? {
   raw_lines = csv.rows(try file.utf8(), ',') catch _ { return none }
   lines = raw_lines
@@ -150,8 +156,11 @@ pub fn read(rules: [u8], roster: [u8], matchups: [u8], scores: [u8]) -> League? 
   league.fixtures = try read_matchups(matchups, league.teams())
 
   sheet = try read_table(scores, ["week", "team", "bowler"])
-  games = sheet.headings.filter_map(heading => (try heading.strip_prefix("game")).to_int())
-  if games.sorted() != List.filled_by(league.games, game => game + 1) { return none }
+  games = sheet.headings.filter(heading => is_game(heading))
+  if games.sorted() != List.filled_by(league.games, game => "game{game + 1}").sorted() {
+    return none
+  }
+
   for row in sheet.rows { league.cards.push(try read_card(row, league)) }
 
   is_sound = league.fixtures.all(fixture => is_in_order(league, fixture)) and not league.has_gap()

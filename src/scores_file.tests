@@ -123,3 +123,19 @@ test "a game's column isn't overlooked for how its number is written" {
     == "scores.csv: there's a column for game 4, but the rules give 3 per match"
   expect problem_in("game 01,{headings}") == "scores.csv: two columns are for game 1"
 }
+
+type Digit = Int where 0 <= it <= 9
+
+test "one game's column too many is refused, whatever its number" (first: Digit, rest: [Digit]) {
+  number = "{first}{rest.map(digit => "{digit}").join("")}"
+  (before, after) =
+    each(("", ""), ("0", ""), ("#", ""), ("+", ""), ("-", ":"), ("(", ")"), ("", "."))
+  problem = problem_in("Game {before}{number}{after},{headings}")
+  expect problem.starts_with("scores.csv: two columns are ")
+    or problem.ends_with(", but the rules give 3 per match")
+}
+
+test "a column that only mentions a game is ignored" {
+  heading = each("Game", "Games", "Game #", "Game total", "Game 1 hcp", "Game 1-3", "Game 1 +/-")
+  expect problem_in("{heading},{headings}") == "no problem"
+}
