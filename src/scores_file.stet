@@ -68,15 +68,24 @@ fn explain(mistake: Mistake, rules: Rules, roster: Roster) -> Problem {
   }
 }
 
+const number_marks = ascii_set("#+-.:()")
+
+// Returns the digits of a game's heading, such as "Game 4" or "Game #4", given its key.
+fn game_digits(key: Str) -> Str? {
+  digits = (try key.strip_prefix("game")).trim_chars(number_marks)
+  if not digits.is_empty() and digits.bytes.all(byte => byte.is_digit()) { digits } else { none }
+}
+
 // Other columns are ignored, but a game that didn't count would go unnoticed.
 fn check_game_columns(scores: Sheet, rules: Rules) {
   for game in 1..=rules.games_per_match { scores.require_column("game {game}") }
-  for heading in scores.headings {
-    if heading.strip_prefix("game") is some(digits)
-        and digits.to_int() is some(game)
-        and not (1 <= game <= rules.games_per_match) {
+  for key in scores.headings {
+    digits = game_digits(key) else continue
+    if digits.to_int() is some(game) and 1 <= game <= rules.games_per_match {
+      if key != "game{game}" { fail scores.problem("two columns are for game {game}") }
+    } else {
       fail scores.problem(
-        "there's a column for game {game}, but the rules give {rules.games_per_match} per match"
+        "there's a column for game {digits}, but the rules give {rules.games_per_match} per match"
       )
     }
   }
