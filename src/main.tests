@@ -321,3 +321,18 @@ test "how headings and rule names are spaced makes no difference" (seed: u64) wi
     expect run_command("l") == CommandResult { stdout: expected }
   })
 }
+
+test "a secretary's own columns may share a heading, or be filled in below the last row"
+    with scenarios {
+  with_example(() => {
+    expected = run_command("l").stdout
+    write_file(
+      "l/scores.csv",
+      each(
+        scores_csv.replace("game 3\n", "game 3,split,split\n"),
+        scores_csv.replace("game 3\n", "game 3,series\n") + ",,,,,,0\n",
+      ),
+    )
+    expect run_command("l") == CommandResult { stdout: expected }
+  })
+}
