@@ -336,3 +336,34 @@ test "a secretary's own columns may share a heading, or be filled in below the l
     expect run_command("l") == CommandResult { stdout: expected }
   })
 }
+
+// Adds columns at any places, with anything in them, and rows that have nothing else.
+fn with_own_columns(edit rng: Rng, file: Str, note: Str) -> Text {
+  var rows = file.lines().map(line => line.split(',').map(cell => Text(cell)))
+  for _ in 0..rng.below(4) {
+    rows.insert(rng.between(1, rows.size), List.filled(rows[0].size, Text("")))
+  }
+
+  headings = ["notes", "Notes", "series", "game total"]
+  cells: List<Text> = ["", "0", "A", "\"{note.replace("\"", "\"\"")}\""]
+  for _ in 0..rng.between(1, 4) {
+    column = rng.between(0, rows[0].size)
+    rows[0].insert(column, headings[rng.below(headings.size)])
+    for edit row in rows[1..] { row.insert(column, cells[rng.below(cells.size)]) }
+  }
+
+  rows.map(row => row.join(",")).join("\n")
+}
+
+test "columns with other headings make no difference" (terms: Terms, seed: u64, note: Text)
+    with scenarios {
+  var rng = random.new(seed)
+  league = drawn.part_way(edit rng, drawn.whole_season(edit rng, terms))
+  with_example(() => {
+    for (name, text) in league.files() {
+      write_file("l/{name}", with_own_columns(edit rng, text, note))
+    }
+
+    expect run_single_spaced("l") == CommandResult { stdout: league.report(league.latest_week()) }
+  })
+}

@@ -28,13 +28,16 @@ fn is_game(heading: Str) -> Bool {
   digits.bytes.all(byte => byte.is_digit())
 }
 
-fn read_table(file: [u8], required: [Str]) -> Table? {
+fn read_table(file: [u8], required: [Str], has_games: Bool = false) -> Table? {
   raw_lines = csv.rows(try file.utf8(), ',') catch _ { return none }
   lines = raw_lines
     .map(line => line.map(cell => Text(unicode.trim(cell))))
     .filter(line => line.any(cell => cell != ""))
   headings = (try lines.first()).map(cell => key(cell))
-  if has_repeats(headings.filter(each => each != "")) { return none }
+  used = headings.filter(
+    each => required.has(each) or (has_games and (each == "opponent" or is_game(each)))
+  )
+  if has_repeats(used) { return none }
   if not required.all(each => headings.has(each)) { return none }
 
   var rows = List<Cells>()
@@ -45,7 +48,7 @@ fn read_table(file: [u8], required: [Str]) -> Table? {
     }
 
     if cells.has("") { return none }
-    rows.push(cells)
+    if used.any(each => cells.has(each)) { rows.push(cells) }
   }
 
   Table { headings, rows }
@@ -155,7 +158,7 @@ pub fn read(rules: [u8], roster: [u8], matchups: [u8], scores: [u8]) -> League? 
   league.members = try read_roster(roster)
   league.fixtures = try read_matchups(matchups, league.teams())
 
-  sheet = try read_table(scores, ["week", "team", "bowler"])
+  sheet = try read_table(scores, ["week", "team", "bowler"], has_games: true)
   games = sheet.headings.filter(heading => is_game(heading))
   if games.sorted() != List.filled_by(league.games, game => "game{game + 1}").sorted() {
     return none
