@@ -21,7 +21,7 @@ Each has the answer that the program follows until the owner says otherwise.
 
 ## Other rules
 - Names are matched without regard to case or to spaces at either end, and are printed as the roster first spells them. Headings and rule names also ignore underscores and spaces of any kind, including line breaks.
-- Blank rows and columns with other headings are ignored. A cell under no heading is refused.
+- Columns with other headings are ignored, and so is a row that's blank apart from those. A cell under no heading is refused.
 - A column is refused if it's for a game that the rules don't have, or is a second one for a game. It's a game's if its heading is "game" and a number, even as in "Game #4", "Game (4)" or "game 04".
 - A bowler may bowl in several matches in a week, for any team, but only once in each. Two teams meet at most once a week.
 - A team with no matchup in a week gets no points, and scores for it are refused.

@@ -34,7 +34,12 @@ fn read_rows(text: Str, rules: Rules, roster: Roster, matchups: [Matchup]) -> Li
     }
   }
 
-  scores = sheet.read(name, text, ["week", "team", "bowler"])
+  scores = sheet.read(
+    name,
+    text,
+    ["week", "team", "bowler"],
+    key => key == "opponent" or game_digits(key) is not none,
+  )
   check_game_columns(scores, rules)
 
   schedule = Schedule.new(matchups)
@@ -79,7 +84,7 @@ fn game_digits(key: Str) -> Str? {
 // Other columns are ignored, but a game that didn't count would go unnoticed.
 fn check_game_columns(scores: Sheet, rules: Rules) {
   for game in 1..=rules.games_per_match { scores.require_column("game {game}") }
-  for key in scores.headings {
+  for key in scores.keys() {
     digits = game_digits(key) else continue
     if digits.to_int() is some(game) and 1 <= game <= rules.games_per_match {
       if key != "game{game}" { fail scores.problem("two columns are for game {game}") }

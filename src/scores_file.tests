@@ -139,3 +139,10 @@ test "a column that only mentions a game is ignored" {
   heading = each("Game", "Games", "Game #", "Game total", "Game 1 hcp", "Game 1-3", "Game 1 +/-")
   expect problem_in("{heading},{headings}") == "no problem"
 }
+
+test "a row with anything in a column that's read isn't blank, and such a column can't repeat" {
+  row = each("1", ",Aces", ",,Ann", ",,,,,100", ",,,,,,Bears")
+  expect problem_with(row).starts_with("scores.csv, line 2: the game 1 column has")
+  heading = each("week", "game 2", "opponent")
+  expect problem_in("{heading},{headings}") == "scores.csv: two columns are headed \"{heading}\""
+}

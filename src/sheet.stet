@@ -12,7 +12,9 @@ pub fn Problem.describe(self) -> Text {
 
 pub type Row { file: Text, pub readonly line: Int, cells: Map<Text, Text> }
 
-pub type Sheet { file: Text, pub readonly headings: List<Text>, pub readonly rows: List<Row> }
+type Column = keyed(Text) | ignored | no_heading
+
+pub type Sheet { file: Text, columns: List<Column> = [], pub readonly rows: List<Row> = [] }
 
 // So that "Game 1", "game_1" and "game1" are the same heading, even if it's wrapped in its cell.
 pub fn heading_key(heading: Str) -> Text {
@@ -24,17 +26,26 @@ pub fn heading_key(heading: Str) -> Text {
   key
 }
 
-// Blank rows are skipped, and cells that are missing from the end of a row are blank.
-pub fn read(file: Str, text: Str, required: [Str]) -> Sheet {
+pub fn no_others(_key: Str) -> Bool { false }
+
+// Reads the required columns, and any whose key `is_also_read`. A row that's blank in all of those
+// is skipped, and cells that are missing from the end of a row are blank.
+pub fn read(
+  file: Str,
+  text: Str,
+  required: [Str],
+  is_also_read: fn(Str) -> Bool = no_others,
+) -> Sheet {
+  required_keys = required.map(heading => heading_key(heading))
   var reader = csv.reader(text, ',')
-  var sheet = Sheet { file, headings: [], rows: [] }
+  var sheet = Sheet { file }
   while reader.next() catch e {
     fail Problem { file, line: e.line, message: "{e.kind.message()}" }
   } {
     cells = reader.row.map(cell => Text(unicode.trim(cell)))
     if cells.all(cell => cell.is_empty()) { continue }
-    if sheet.headings.is_empty() {
-      sheet.set_headings(cells)
+    if sheet.columns.is_empty() {
+      sheet.set_columns(cells, key => required_keys.has(key) or is_also_read(key))
     } else {
       sheet.add_row(reader.line, cells)
     }
@@ -44,34 +55,39 @@ pub fn read(file: Str, text: Str, required: [Str]) -> Sheet {
   sheet
 }
 
-fn Sheet.set_headings(edit self, cells: [Text]) {
-  for cell in cells {
-    key = heading_key(cell)
-    if not key.is_empty() and @headings.has(key) {
-      fail @problem("two columns are headed \"{cell}\"")
-    }
-
-    @headings.push(key)
+fn Sheet.set_columns(edit self, headings: [Text], is_read: fn(Str) -> Bool) {
+  for heading in headings {
+    key = heading_key(heading)
+    if @columns.has(:keyed(key)) { fail @problem("two columns are headed \"{heading}\"") }
+    @columns.push(
+      if key.is_empty() { :no_heading } else if is_read(key) { :keyed(key) } else { :ignored }
+    )
   }
 }
 
 fn Sheet.add_row(edit self, line: Int, cells: [Text]) {
   var row = Row { file: @file, line, cells: Map() }
-  for column, cell in cells {
+  for at, cell in cells {
     if cell.is_empty() { continue }
-    heading = @headings.get(column) else ""
-    if heading.is_empty() {
-      fail row.problem("\"{cell}\" is in a column that has no heading")
+    match @columns.get(at) {
+      some(:keyed(key)) => row.cells[key] = cell
+      some(:ignored) => {}
+      some(:no_heading) | none => fail row.problem("\"{cell}\" is in a column that has no heading")
     }
-
-    row.cells[heading] = cell
   }
 
-  @rows.push(row)
+  if not row.cells.is_empty() { @rows.push(row) }
+}
+
+// The keys of the columns that were read.
+pub fn Sheet.keys(self) -> List<Text> {
+  @columns.filter_map(column => if column is :keyed(key) { key } else { none })
 }
 
 pub fn Sheet.require_column(self, heading: Str) {
-  if not @headings.has(heading_key(heading)) { fail @problem("no column is headed \"{heading}\"") }
+  if not @columns.has(:keyed(heading_key(heading))) {
+    fail @problem("no column is headed \"{heading}\"")
+  }
 }
 
 pub fn Sheet.problem(self, message: Str) -> Problem { Problem { file: @file, line: none, message } }

@@ -1,5 +1,6 @@
 fn problem_with(text: Str) -> Text {
-  _ = read("a.csv", text, ["game 1"]).rows.map(row => row.score("game 1")) catch e {
+  _ = read("a.csv", text, ["game 1"], key => key == "name").rows
+      .map(row => row.score("game 1")) catch e {
     return e.describe()
   }
 
