@@ -38,6 +38,17 @@ fn report_on(folder: Path, chosen_week: Week?) -> Text {
     }
   }
 
+  // Its rules, starting averages and matchups are the ones that were read.
+  claim before report.for_week(shown, shown_matchups, _) {
+    rules_file.read returned shown.rules
+      and matchups_file.read returned shown_matchups
+      and any roster_file.read(_) returned listed {
+        shown.bowlers.size == listed.bowlers.size and every at, member in shown.bowlers {
+          member.starting_average == listed.bowlers[at].starting_average
+        }
+      }
+  }
+
   rules = rules_file.read(read_file(folder, rules_file.name))
   roster = roster_file.read(read_file(folder, roster_file.name))
   matchups = matchups_file.read(read_file(folder, matchups_file.name), roster)
