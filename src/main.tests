@@ -175,6 +175,30 @@ test "adding rows to an accepted file changes no old match" (terms: Terms, seed:
   })
 }
 
+// The proof supposes a fixed roster and schedule, but in a real season both grow.
+test "later weeks' matchups and new bowlers change no old match" (terms: Terms, seed: u64)
+    with scenarios {
+  var rng = random.new(seed)
+  var league = drawn.whole_season(edit rng, terms)
+  week = rng.between(0, league.latest_week())
+  fixtures = league.fixtures.filter(each => each.week <= week)
+  so_far = League { ..drawn.scored_for(league, fixtures), fixtures }
+  with_example(() => {
+    write_league(so_far)
+    old_matches = printed_matches(so_far)
+    expect old_matches.size == fixtures.size
+
+    for at, team in [none, some("T0"), some("Latecomers")] {
+      newcomer = Member { name: "New {at}", team, starting: rng.between(0, 300) }
+      league.members.insert(rng.between(0, league.members.size), newcomer)
+    }
+
+    write_league(league)
+    matches = printed_matches(league)
+    for old_match in old_matches { expect matches.has(old_match) }
+  })
+}
+
 type Slip =
   | missing_row
   | missing_team
