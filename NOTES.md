@@ -4,7 +4,9 @@
 Each has the answer that the program follows until the owner says otherwise.
 
 - **What about a postponed match?** Scores that were added to an old week would change the handicaps, and perhaps the winners, of the weeks after it. So scores are refused while a match of an earlier week has none. The secretary moves a postponed match to the week in which it's bowled, and it uses that week's handicaps.
-- **What if a match is added to an old week, with its scores?** It counts as a correction, and can change the handicaps and winners of later weeks. Nothing is kept between runs, so the program can't tell that the match is new.
+- **What if a match is added to an old week, with its scores?** It counts as a correction, and can change the handicaps and winners of later weeks. Nothing is kept between runs, so the program can't tell that the match is new. To warn of it, the program would have to save each week's results.
+- **What if a postponed match is made up in a week when the same two teams meet anyway?** It's refused, since a row of scores couldn't say which of the two it's for. It has to be listed under another week. Allowing it would take a column that numbers the matches.
+- **Should a slip that leaves a possible league be questioned?** It isn't. A percentage of 0.9 means 0.9%, and not 90%. A misspelled team in the roster is a new team. A stray comma shifts a row's cells unnoticed, if the last one lands in a column that's ignored. Warnings could catch some of these, but would sometimes be false.
 - **Which total earns points?** Both each game's and the whole series', each with its own point value. Either value may be 0.
 - **Does an absent bowler get a handicap?** Yes, worked out from their average and not from their absentee score. Even a team that's all absent can win, since the spec has no forfeits.
 - **What if an average is above the base, or below the penalty?** The handicap is 0 in the first case, and the absentee score is 0 in the second. Neither is ever negative.

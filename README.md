@@ -30,7 +30,7 @@ Copy [example/](example) and edit it in a spreadsheet (save as CSV UTF-8) or a t
 The percentage and the points may have two decimal places.
 
 - **A substitute** is on the roster, and their scores name the team that they bowled for, in place of the missing bowler's row.
-- **An empty place on a team** can be a made-up bowler, such as "Vacant", who is always absent.
+- **An empty place on a team** can be a made-up bowler, such as "Vacant", who is always absent. Two empty places in one match need two names, even on opposite teams.
 - **A postponed match** has to be moved, in matchups.csv, to the week in which it's bowled. If a team then has two matches in that week, add an `opponent` column to scores.csv, and fill it in for that team's rows.
 - **A correction** to an old week, a starting average or a rule can change old results, since the whole season is worked out afresh on each run. So can a match that's added to an old week in both matchups.csv and scores.csv.
 
@@ -42,10 +42,11 @@ The proofs start from the rows once they've been read, and end at the numbers be
 - **A handicap** is the percentage of that average's shortfall, with the fraction dropped. A lower average never gets a smaller one.
 - **A team's total** is its scores, absentee scores and handicaps. The higher total takes the points of a game or a series, a tie halves them, and the two teams' shares add up to what was at stake.
 - **The standings** list every team once, with the points won, points lost and pins of all its matches up to that week, and never below a team with fewer points, or the same points and fewer pins. The points won add up to all that those matches had at stake.
-- **The report** is made from all the accepted matches, and a matchup is never given the result of another week or other teams.
+- **The report** is made from all the accepted matches, with the rules, starting averages and matchups that were read. A matchup is never given the result of another week or other teams.
 
 These are only tested:
 - **Reading the files:** the CSV, the headings, the rules, looking up names, and telling which opponent a row is for. So is refusing a cell that's blank or can't be read, and a row that fits no matchup. Each run checks that a game is from 0 to 300.
-- **Printing:** choosing the week, finding each matchup's result, the place numbers, each bowler's series, the team's handicap row, the layout, the messages and the exit codes.
+- **A growing league:** that old matches also stay as they were when bowlers, teams or later weeks' matchups are added.
+- **Printing:** choosing the week, finding each matchup's result, putting each number beside the right name, the place numbers, each bowler's series, the team's handicap row, the layout, the messages and the exit codes.
 
-The tests run the whole command against a plain model, on drawn leagues that have substitutes, teams with no match or several in a week, partly scored weeks and decimals. They also enter those leagues' scores in batches, and make slips in them. With a byte of the example's files damaged, the command has to refuse just what a plain reader does, and otherwise print the model's report. A typo that leaves a possible score can't be noticed.
+The tests run the whole command against a plain model, on drawn leagues that have substitutes, teams with no match or several in a week, partly scored weeks and decimals. They also enter those leagues' scores in batches, make slips in them, and add columns of the secretary's own. With a byte of the example's files damaged, the command has to refuse just what a plain reader does, and otherwise print the model's report. A typo that leaves a possible score can't be noticed.
