@@ -16,6 +16,9 @@ pub type Handicap = Int where 0 <= it <= 10 * perfect_game
 // This has one more place than a PointValue, so half of one is always exact.
 pub type Points = Decimal(3)
 
+// A team forfeits a game that fewer than `legal_lineup` bowl, and its opponent bowls for a target.
+pub data ForfeitRules { legal_lineup: Count, target_margin: Score }
+
 pub data Rules {
   base: Score,
   percentage: Percentage,
@@ -24,6 +27,7 @@ pub data Rules {
   series_points: PointValue,
   games_per_match: Count,
   bowlers_per_team: Count,
+  forfeits: ForfeitRules? = none,
 }
 
 // 100%, in the units of a Percentage.

@@ -31,9 +31,15 @@ fn columns(rows: [List<Text>], text_columns: Size) -> Text {
 }
 
 fn rules_summary(rules: Rules) -> Text {
-  "Handicap: {short(rules.percentage)}% of {rules.base}. "
+  var text = "Handicap: {short(rules.percentage)}% of {rules.base}. "
     + "Absent (a): average less {rules.absent_penalty}. "
     + "Points: {short(rules.game_points)} a game, {short(rules.series_points)} a series.\n"
+  if rules.forfeits is some(forfeits) {
+    text += "Legal lineup: {forfeits.legal_lineup}. "
+      + "Target: average less {forfeits.target_margin}.\n"
+  }
+
+  text
 }
 
 fn standings_table(league: Season, week: Int) -> Text {

@@ -1,5 +1,5 @@
 import ./bowler { Bowler }
-import ./samples { usual_rules }
+import ./samples { forfeit_rules, usual_rules }
 import ./season { Line }
 
 fn small_season(first_team: Str) -> Season {
@@ -76,4 +76,9 @@ test "a team's second match of a week isn't mistaken for its first" {
 
 test "a name can't send codes to the terminal" {
   expect not for_week(small_season("\u{1b}[2J"), matchups, 1).contains("\u{1b}")
+}
+
+test "the rules for forfeits follow the others" {
+  expect rules_summary(forfeit_rules)
+    == rules_summary(usual_rules) + "Legal lineup: 2. Target: average less 20.\n"
 }

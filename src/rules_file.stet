@@ -1,5 +1,6 @@
-// Reads the league's rules, which have a row each. All are required, since leagues differ on all.
-import ./league_rules { Hundredths, Percentage, PointValue, Rules }
+// Reads the league's rules, which have a row each. All are required, since leagues differ on all,
+// except that a league may leave out both of the rules for forfeits.
+import ./league_rules { Count, ForfeitRules, Hundredths, Percentage, PointValue, Rules }
 import ./sheet { Row, Sheet, heading_key }
 
 pub const name = "rules.csv"
@@ -12,6 +13,8 @@ table Rule         | title: Str {
   series_points    | "series points"
   games_per_match  | "games per match"
   bowlers_per_team | "bowlers per team"
+  legal_lineup     | "legal lineup"
+  target_margin    | "target margin"
 }
 
 pub fn read(text: Str) -> Rules {
@@ -22,7 +25,7 @@ pub fn read(text: Str) -> Rules {
     if not seen.add(rule) { fail row.problem("the rule \"{rule.title}\" is given twice") }
   }
 
-  Rules {
+  var league = Rules {
     base: row_for(rules, :base).score("value"),
     percentage: percentage(row_for(rules, :percentage)),
     absent_penalty: row_for(rules, :absent_penalty).score("value"),
@@ -31,6 +34,15 @@ pub fn read(text: Str) -> Rules {
     games_per_match: row_for(rules, :games_per_match).count("value"),
     bowlers_per_team: row_for(rules, :bowlers_per_team).count("value"),
   }
+
+  if seen.has(:legal_lineup) or seen.has(:target_margin) {
+    league.forfeits = ForfeitRules {
+      legal_lineup: legal_lineup(row_for(rules, :legal_lineup), league.bowlers_per_team),
+      target_margin: row_for(rules, :target_margin).score("value"),
+    }
+  }
+
+  league
 }
 
 fn rule_of(row: Row) -> Rule {
@@ -62,4 +74,12 @@ fn point_value(row: Row) -> PointValue {
   }
 
   fail row.bad_cell("value", "a number from 0 to 1000000, with at most two decimal places")
+}
+
+fn legal_lineup(row: Row, bowlers_per_team: Count) -> Count {
+  if row.text("value").to_int() is some(number) and 1 <= number <= bowlers_per_team {
+    return number
+  }
+
+  fail row.bad_cell("value", "a whole number from 1 to {bowlers_per_team}, the bowlers per team")
 }

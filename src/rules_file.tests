@@ -30,3 +30,33 @@ test "a value that's out of range is reported, and never rounded" {
   expect problem_after("match,3", "match,0").starts_with("rules.csv, line 7: the value")
   expect problem_after("team,1", "team,0").starts_with("rules.csv, line 8: the value")
 }
+
+// These rows start on line 9, in a league with three bowlers per team.
+fn problem_with(rows: Str) -> Text { problem_after("team,1", "team,3\n{rows}") }
+
+test "a league may give a legal lineup and a target margin, in either order" {
+  (lineup, margin) = (each(1, 3), each(0, 300))
+  text = usual_rules_file.replace("team,1", "team,3") + each(
+    "\nlegal lineup,{lineup}\ntarget margin,{margin}",
+    "\nTarget_Margin,{margin}\nLegalLineup,{lineup}",
+  )
+  expect read(text) == Rules {
+    ..usual_rules,
+    bowlers_per_team: 3,
+    forfeits: ForfeitRules { legal_lineup: lineup, target_margin: margin },
+  }
+}
+
+test "one of the rules for forfeits needs the other" {
+  expect problem_with("legal lineup,2") == `rules.csv: the rule "target margin" is missing`
+  expect problem_with("target margin,10") == `rules.csv: the rule "legal lineup" is missing`
+}
+
+test "a legal lineup or a target margin that's out of range is reported" {
+  lineup = each("0", "4", "1.5")
+  expect problem_with("legal lineup,{lineup}\ntarget margin,10")
+    == "rules.csv, line 9: the value column has \"{lineup}\", "
+      + "but needs a whole number from 1 to 3, the bowlers per team"
+  expect problem_with("legal lineup,2\ntarget margin,{each("-1", "301", "0.5", "")}")
+    .starts_with("rules.csv, line 10: the value")
+}

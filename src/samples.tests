@@ -1,5 +1,5 @@
 // Values that several modules' tests share.
-import ./league_rules { Rules }
+import ./league_rules { ForfeitRules, Rules }
 
 // 90% of 200, with 2 points for each game and 1 for the series.
 pub const usual_rules = Rules {
@@ -10,6 +10,13 @@ pub const usual_rules = Rules {
   series_points: 1,
   games_per_match: 3,
   bowlers_per_team: 1,
+}
+
+// The same for teams of two, who forfeit a game unless both bowl it.
+pub const forfeit_rules = Rules {
+  ..usual_rules,
+  bowlers_per_team: 2,
+  forfeits: ForfeitRules { legal_lineup: 2, target_margin: 20 },
 }
 
 pub const usual_rules_file = """
