@@ -1,6 +1,6 @@
 // Draws small leagues for the model. Each file's rows are in no order.
 import random { Rng }
-import ./model { Card, Fixture, League, Member, Terms }
+import ./model { Card, Fixture, Forfeits, League, Member, Terms }
 
 // In a close league everyone bowls much the same, so that there are ties.
 fn draw_pins(edit rng: Rng, is_close: Bool) -> Int {
@@ -18,6 +18,12 @@ fn draw_members(edit rng: Rng, team_size: Int, is_close: Bool) -> List<Member> {
     team: teams[at],
     starting: draw_pins(edit rng, is_close),
   })
+}
+
+// In a close league, a margin of 0 or 1 often gives a total that's just its target.
+fn draw_forfeits(edit rng: Rng, team_size: Int, is_close: Bool) -> Forfeits {
+  margin = if is_close { rng.below(2) } else { draw_pins(edit rng, is_close) }
+  Forfeits { legal_lineup: rng.between(1, team_size), margin }
 }
 
 // Any two teams may meet in a week, so a team may have no match or several. Some weeks are skipped.
@@ -47,11 +53,13 @@ fn draw_cards(edit rng: Rng, league: League, fixture: Fixture, is_close: Bool) -
     bowlers.swap(rng.below(2 * league.team_size), rng.below(bowlers.size))
   }
 
+  stays_home = [rng.chance(0.1), rng.chance(0.1)]
   List.filled_by(2 * league.team_size, at => {
     (team, opponent) = if at < league.team_size { (home, away) } else { (away, home) }
     var games = List<Int?>()
     for _ in 0..league.games {
-      games.push(if rng.chance(0.2) { none } else { draw_pins(edit rng, is_close) })
+      is_absent = stays_home[at / league.team_size] or rng.chance(0.2)
+      games.push(if is_absent { none } else { draw_pins(edit rng, is_close) })
     }
 
     Card { week, team, opponent, bowler: bowlers[at].name, games }
@@ -70,6 +78,10 @@ pub fn whole_season(edit rng: Rng, terms: Terms) -> League {
     members,
     fixtures: [],
     cards: [],
+  }
+
+  if rng.chance(0.5) {
+    league.forfeits = draw_forfeits(edit rng, team_size, is_close)
   }
 
   league.fixtures = draw_fixtures(edit rng, league.teams())
@@ -121,4 +133,20 @@ test "the drawn leagues often have each case that the report treats differently"
     )
   )
   expect 3 <= leagues.count(league => league.report(league.latest_week()).contains(" 0.5 "))
+}
+
+test "the drawn leagues often have forfeits and targets, and often have no rules for them" {
+  terms = Terms { base: 200, percent: 9000, penalty: 10, game_points: 200, series_points: 100 }
+  var rng = random.new(1)
+  reports = List.filled_by(100, _ => {
+    league = whole_season(edit rng, terms)
+    league.report(league.latest_week())
+  })
+
+  expect 30 <= reports.count(report => not report.contains("Legal lineup"))
+
+  // A forfeited series, a forfeited game, and a target for only some of the games.
+  for words in [" F Points ", " Total F ", " Target - ", " - Points "] {
+    expect 5 <= reports.count(report => report.contains(words))
+  }
 }

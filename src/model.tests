@@ -15,6 +15,7 @@ pub data Terms {
   series_points: Value,
 }
 
+pub data Forfeits { legal_lineup: Int, margin: Int }
 pub data Member { name: Text, team: Text?, starting: Int }
 pub data Fixture { week: Int, home: Text, away: Text }
 
@@ -25,6 +26,7 @@ pub data League {
   terms: Terms,
   games: Int,
   team_size: Int,
+  forfeits: Forfeits? = none,
   members: List<Member>,
   fixtures: List<Fixture>,
   cards: List<Card>,
@@ -65,10 +67,14 @@ fn from_hundredths(number: Int) -> Text { from_thousandths(number * 10) }
 
 // Returns the name and text of each file. A score names its opponent only where it has to.
 pub fn League.files(self) -> List<(Text, Text)> {
-  rules = "rule,value\nbase,{@terms.base}\npercentage,{from_hundredths(@terms.percent)}\n"
+  var rules = "rule,value\nbase,{@terms.base}\npercentage,{from_hundredths(@terms.percent)}\n"
     + "absent penalty,{@terms.penalty}\ngame points,{from_hundredths(@terms.game_points)}\n"
     + "series points,{from_hundredths(@terms.series_points)}\n"
     + "games per match,{@games}\nbowlers per team,{@team_size}\n"
+  if @forfeits is some(given) {
+    rules += "legal lineup,{given.legal_lineup}\ntarget margin,{given.margin}\n"
+  }
+
   var roster = "team,bowler,starting average\n", matchups = "week,team,opponent\n"
   for member in @members {
     roster += "{member.team else ""},{member.name},{member.starting}\n"
@@ -114,21 +120,54 @@ fn League.lineup(self, week: Int, team: Str, opponent: Str) -> List<Card> {
   @cards.filter(card => card.week == week and card.team == team and card.opponent == opponent)
 }
 
-// The total of each game, and then of the series.
-fn League.totals(self, week: Int, team: Str, opponent: Str) -> List<Int> {
+// The total of each game, and then of the series, with none for a forfeit.
+fn League.totals(self, week: Int, team: Str, opponent: Str) -> List<Int?> {
   cards = @lineup(week, team, opponent)
-  games = List.filled_by(
-    @games,
-    game => cards.sum(card => @score(card, game) + @handicap(week, card.bowler)),
-  )
-  games + [games.sum()]
+  var totals = List<Int?>()
+  for game in 0..@games {
+    present = cards.count(card => card.games[game] is not none)
+    if @forfeits is some(given) and present < given.legal_lineup {
+      totals.push(none)
+    } else {
+      totals.push(cards.sum(card => @score(card, game) + @handicap(week, card.bowler)))
+    }
+  }
+
+  counted = totals.filter_map(total => total)
+  totals.push(if counted.is_empty() { none } else { counted.sum() })
+  totals
 }
 
-// The points for each of those, in thousandths.
-fn League.points(self, week: Int, team: Str, opponent: Str) -> List<Int> {
-  values = List.filled(@games, @terms.game_points) + [@terms.series_points]
+// The target for each of those, if the team bowled against one.
+fn League.targets(self, week: Int, team: Str, opponent: Str) -> List<Int?> {
+  var targets = List<Int?>.filled(@games + 1, none)
+  given = @forfeits else return targets
+  one_game = @lineup(week, team, opponent)
+    .sum(card => max(@average(week, card.bowler) - given.margin, 0) + @handicap(week, card.bowler))
   (ours, theirs) = (@totals(week, team, opponent), @totals(week, opponent, team))
-  List.filled_by(values.size, at => 5 * values[at] * (1 + (ours[at] - theirs[at]).sign()))
+  for at in 0..=@games {
+    if ours[at] is not none and theirs[at] is none {
+      targets[at] = if at < @games { one_game } else { one_game * @games }
+    }
+  }
+
+  targets
+}
+
+// The points at stake in each game, and then in the series, in thousandths.
+fn League.stakes(self) -> List<Int> {
+  List.filled(@games, 10 * @terms.game_points) + [10 * @terms.series_points]
+}
+
+// What the team won of each of those.
+fn League.points(self, week: Int, team: Str, opponent: Str) -> List<Int> {
+  (ours, theirs) = (@totals(week, team, opponent), @totals(week, opponent, team))
+  (stakes, targets) = (@stakes(), @targets(week, team, opponent))
+  List.filled_by(stakes.size, at => match (ours[at], theirs[at], targets[at]) {
+    (some(total), some(other), _) => stakes[at] / 2 * (1 + (total - other).sign())
+    (some(total), _, some(target)) if total >= target => stakes[at]
+    else => 0
+  })
 }
 
 fn League.standings(self, through: Int) -> Text {
@@ -139,8 +178,8 @@ fn League.standings(self, through: Int) -> Text {
       if week > through or (team != home and team != away) { continue }
       opponent = if team == home { away } else { home }
       won[at] += @points(week, team, opponent).sum()
-      lost[at] += @points(week, opponent, team).sum()
-      pins[at] += @totals(week, team, opponent)[@games]
+      lost[at] += @stakes().sum() - @points(week, team, opponent).sum()
+      pins[at] += @totals(week, team, opponent)[@games] else 0
     }
   }
 
@@ -154,6 +193,10 @@ fn League.standings(self, through: Int) -> Text {
   }
 
   text
+}
+
+fn cell(number: Int?, otherwise: Str) -> Text {
+  if number is some(pins) { "{pins}" } else { otherwise }
 }
 
 fn League.recap(self, week: Int, team: Str, opponent: Str) -> Text {
@@ -173,9 +216,15 @@ fn League.recap(self, week: Int, team: Str, opponent: Str) -> Text {
     bonus += @handicap(week, who)
   }
 
-  totals = @totals(week, team, opponent).map(total => "{total}").join(" ")
+  totals = @totals(week, team, opponent).map(total => cell(total, "F")).join(" ")
+  text += "Handicap {"{bonus} ".repeat(@games)}{@games * bonus} Total {totals} "
+  targets = @targets(week, team, opponent)
+  if targets.any(target => target is not none) {
+    text += "Target {targets.map(target => cell(target, "-")).join(" ")} "
+  }
+
   points = @points(week, team, opponent).map(each => from_thousandths(each)).join(" ")
-  text + "Handicap {"{bonus} ".repeat(@games)}{@games * bonus} Total {totals} Points {points} "
+  text + "Points {points} "
 }
 
 fn League.match_section(self, fixture: Fixture) -> Text {
@@ -205,9 +254,15 @@ pub fn single_spaced(text: Str) -> Text { text.words().list().join(" ") }
 pub fn League.report(self, week: Int) -> Text {
   title = if week == 0 { "BEFORE THE SEASON" } else { "WEEK {week}" }
   matches = @fixtures.filter(each => each.week == week).map(each => @match_section(each))
+  forfeits = if @forfeits is some(given) {
+    "Legal lineup: {given.legal_lineup}. Target: average less {given.margin}. "
+  } else {
+    ""
+  }
+
   "{title} Handicap: {from_hundredths(@terms.percent)}% of {@terms.base}. "
     + "Absent (a): average less {@terms.penalty}. "
     + "Points: {from_hundredths(@terms.game_points)} a game, "
     + "{from_hundredths(@terms.series_points)} a series. "
-    + "{@standings(week)}{matches.join("")}{@averages(week)}"
+    + "{forfeits}{@standings(week)}{matches.join("")}{@averages(week)}"
 }

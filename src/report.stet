@@ -104,9 +104,17 @@ fn lineup_rows(league: Season, week: Week, lineup: Lineup, outcome: Outcome) -> 
   handicaps =
     List.filled(rules.games_per_match, team_handicap) + [team_handicap * rules.games_per_match]
   rows.push(footer("Handicap", handicaps.map(pins => "{pins}")))
-  rows.push(footer("Total", contests.map(contest => "{contest.total}")))
+  rows.push(footer("Total", contests.map(contest => pins_or(contest.total, "F"))))
+  if contests.any(contest => contest.target is not none) {
+    rows.push(footer("Target", contests.map(contest => pins_or(contest.target, "-"))))
+  }
+
   rows.push(footer("Points", contests.map(contest => short(contest.points))))
   rows
+}
+
+fn pins_or(pins: Int?, mark: Str) -> Text {
+  if pins is some(number) { "{number}" } else { mark }
 }
 
 fn footer(label: Str, cells: [Text]) -> List<Text> {

@@ -4,8 +4,13 @@ import ./league_rules { Points, PointValue, Rules, Score, points_won }
 
 pub data Entry { average: Score, games: List<Game> }
 
-// One team's side of a game or a series. `total` includes the handicaps.
-pub data Contest { total: Int, points: Points, points_lost: Points }
+// One team's side of a game or a series.
+pub data Contest {
+  total: Int?,          // with the handicaps, or none if the team forfeited
+  target: Int? = none,  // what it had to reach, if only its opponent forfeited
+  points: Points,
+  points_lost: Points,  // the rest of those at stake, whether or not the opponent won them
+}
 
 pub data Outcome { games: List<Contest>, series: Contest }
 
@@ -14,6 +19,8 @@ pub fn Outcome.points(self) -> Points { @games.sum(game => game.points) + @serie
 pub fn Outcome.points_lost(self) -> Points {
   @games.sum(game => game.points_lost) + @series.points_lost
 }
+
+pub fn Outcome.pins(self) -> Int { @series.total else 0 }
 
 // The spec's terms, for claims.
 spec fn counts_as(rules: Rules, entry: Entry, game: Int) -> Int {
@@ -28,73 +35,106 @@ spec fn total_of(rules: Rules, team: [Entry], game: Int) -> Int {
   team.sum(entry => counts_as(rules, entry, game))
 }
 
+spec fn forfeits(rules: Rules, team: [Entry], game: Int) -> Bool {
+  rules.forfeits is some(terms)
+    and team.count(entry => entry.games.get(game) is some(:bowled(_))) < terms.legal_lineup
+}
+
+// The pins of the first `games` games, apart from those that were forfeited.
 pub spec fn series_of(rules: Rules, team: [Entry], games: Int) -> Int {
-  if games <= 0 {
-    0
-  } else {
-    series_of(rules, team, games - 1) + total_of(rules, team, games - 1)
+  if games <= 0 { return 0 }
+  last = if forfeits(rules, team, games - 1) { 0 } else { total_of(rules, team, games - 1) }
+  series_of(rules, team, games - 1) + last
+}
+
+spec fn target_of(rules: Rules, team: [Entry]) -> Int {
+  terms = rules.forfeits else return 0
+  team.sum(entry => max(entry.average - terms.target_margin, 0) + rules.handicap(entry.average))
+}
+
+// What a team brings to a game or a series.
+spec data Side { forfeits: Bool, total: Int, target: Int }
+
+spec fn in_game(rules: Rules, team: [Entry], game: Int) -> Side {
+  Side {
+    forfeits: forfeits(rules, team, game),
+    total: total_of(rules, team, game),
+    target: target_of(rules, team),
   }
 }
 
-// `value` goes to the higher total, or half to each on a tie. Points have one more decimal place.
-spec fn is_fair(contest: Contest, value: PointValue, opponent_total: Int) -> Bool {
-  halves = if contest.total > opponent_total {
-    2
-  } else if contest.total == opponent_total {
-    1
-  } else {
-    0
+spec fn in_series(rules: Rules, team: [Entry]) -> Side {
+  Side {
+    forfeits: every game in 0..rules.games_per_match { forfeits(rules, team, game) },
+    total: series_of(rules, team, rules.games_per_match),
+    target: target_of(rules, team) * rules.games_per_match,
   }
-
-  contest.points.units == value.units * 5 * halves
-    and contest.points_lost.units == value.units * 5 * (2 - halves)
 }
 
-pub spec fn is_right(played: Outcome, rules: Rules, team: [Entry], opponent: [Entry]) -> Bool {
-  games = rules.games_per_match
-  played.games.size == games
-    and played.series.total == series_of(rules, team, games)
-    and is_fair(played.series, rules.series_points, series_of(rules, opponent, games))
-    and every game, each_game in played.games {
-      each_game.total == total_of(rules, team, game)
-        and is_fair(each_game, rules.game_points, total_of(rules, opponent, game))
-    }
-}
-
-// A team's part of `value`, in the units of Points.
-spec fn share_of(value: PointValue, total: Int, opponent_total: Int) -> Int {
-  if total > opponent_total {
+// A team's part of `value`, in the units of Points, which have one more decimal place.
+spec fn share_of(value: PointValue, side: Side, opponent: Side) -> Int {
+  if side.forfeits {
+    0
+  } else if opponent.forfeits {
+    if side.total >= side.target { value.units * 10 } else { 0 }
+  } else if side.total > opponent.total {
     value.units * 10
-  } else if total == opponent_total {
+  } else if side.total == opponent.total {
     value.units * 5
   } else {
     0
   }
 }
 
-// All that a team wins in a match, in the units of Points.
-pub spec fn points_of(rules: Rules, team: [Entry], opponent: [Entry]) -> Int {
-  games = rules.games_per_match
-  range_list(0, games).sum(
-    game => share_of(
-      rules.game_points,
-      total_of(rules, team, game),
-      total_of(rules, opponent, game),
-    )
-  )
-    + share_of(
-      rules.series_points,
-      series_of(rules, team, games),
-      series_of(rules, opponent, games),
-    )
+spec fn is_fair(contest: Contest, value: PointValue, side: Side, opponent: Side) -> Bool {
+  has_target = opponent.forfeits and not side.forfeits
+  (if contest.total is some(total) {
+    not side.forfeits and total == side.total
+  } else {
+    side.forfeits
+  })
+    and (if contest.target is some(target) {
+      has_target and target == side.target
+    } else {
+      not has_target
+    })
+    and contest.points.units == share_of(value, side, opponent)
+    and contest.points_lost.units == value.units * 10 - contest.points.units
 }
 
-// A team's points add up to its own share, and those that it lost to its opponent's.
+pub spec fn is_right(played: Outcome, rules: Rules, team: [Entry], opponent: [Entry]) -> Bool {
+  played.games.size == rules.games_per_match
+    and is_fair(
+      played.series,
+      rules.series_points,
+      in_series(rules, team),
+      in_series(rules, opponent),
+    )
+    and every game, each_game in played.games {
+      is_fair(
+        each_game,
+        rules.game_points,
+        in_game(rules, team, game),
+        in_game(rules, opponent, game),
+      )
+    }
+}
+
+// All that a team wins in a match, in the units of Points.
+pub spec fn points_of(rules: Rules, team: [Entry], opponent: [Entry]) -> Int {
+  range_list(0, rules.games_per_match).sum(
+    game => share_of(rules.game_points, in_game(rules, team, game), in_game(rules, opponent, game))
+  ) + share_of(rules.series_points, in_series(rules, team), in_series(rules, opponent))
+}
+
+// A team's points add up to its own share, those that it lost to the rest, and its pins to its
+// series.
 pub spec fn adds_up(played: Outcome, rules: Rules, team: [Entry], opponent: [Entry]) -> Bool {
   played.games.sum(game => game.points.units) + played.series.points.units
       == points_of(rules, team, opponent)
     and played.games.sum(game => game.points_lost.units) + played.series.points_lost.units
-      == points_of(rules, opponent, team)
+      == at_stake(rules) - points_of(rules, team, opponent)
+    and played.pins() == series_of(rules, team, rules.games_per_match)
 }
 
 // All the points of one match, in the units of Points.
@@ -102,8 +142,24 @@ pub spec fn at_stake(rules: Rules) -> Int {
   (rules.games_per_match * rules.game_points.units + rules.series_points.units) * 10
 }
 
+// Nobody wins `value` if each team either forfeits or falls short of a target.
+spec fn unearned_part(value: PointValue, home: Side, away: Side) -> Int {
+  is_unearned = (home.forfeits and away.forfeits)
+    or (home.forfeits and away.total < away.target)
+    or (away.forfeits and home.total < home.target)
+  if is_unearned { value.units * 10 } else { 0 }
+}
+
+pub spec fn unearned_of(rules: Rules, home: [Entry], away: [Entry]) -> Int {
+  range_list(0, rules.games_per_match).sum(
+    game => unearned_part(rules.game_points, in_game(rules, home, game), in_game(rules, away, game))
+  ) + unearned_part(rules.series_points, in_series(rules, home), in_series(rules, away))
+}
+
 pub proof fn a_match_gives_out_its_points(rules: Rules, home: [Entry], away: [Entry]) {
-  claim points_of(rules, home, away) + points_of(rules, away, home) == at_stake(rules)
+  claim points_of(rules, home, away) + points_of(rules, away, home) + unearned_of(rules, home, away)
+    == at_stake(rules)
+  claim if rules.forfeits is none { unearned_of(rules, home, away) == 0 }
 }
 
 // What a game counts for before the handicap is added.
@@ -114,8 +170,15 @@ pub fn Entry.score(self, rules: Rules, game: Size) -> Score {
   }
 }
 
-fn game_total(rules: Rules, team: [Entry], game: Size) -> Int {
-  claim result == total_of(rules, team, game)
+// Returns none if the team forfeits the game.
+fn game_total(rules: Rules, team: [Entry], game: Size) -> Int? {
+  claim (result is none) == forfeits(rules, team, game)
+  claim if result is some(pins) { pins == total_of(rules, team, game) }
+
+  if rules.forfeits is some(terms)
+      and team.count(entry => entry.games[game] is :bowled(_)) < terms.legal_lineup {
+    return none
+  }
 
   var total = 0
   for entry in team {
@@ -125,14 +188,31 @@ fn game_total(rules: Rules, team: [Entry], game: Size) -> Int {
   total
 }
 
-fn contest(value: PointValue, total: Int, opponent_total: Int) -> Contest {
-  claim result.total == total, is_fair(result, value, opponent_total)
+// Returns none in a league that has no forfeits.
+fn game_target(rules: Rules, team: [Entry]) -> Int? {
+  claim if result is some(target) { target == target_of(rules, team) }
 
-  Contest {
-    total,
-    points: points_won(value, total, opponent_total),
-    points_lost: points_won(value, opponent_total, total),
+  margin = (try rules.forfeits).target_margin
+  team.sum(entry => max(entry.average - margin, 0) + rules.handicap(entry.average))
+}
+
+// A total of none is a forfeit.
+fn contest(value: PointValue, total: Int?, opponent_total: Int?, target: Int?) -> Contest {
+  stake = Points.units(value.units * 10)
+  pins = total else return Contest { total, points: 0, points_lost: stake }
+  if opponent_total is some(opponent_pins) {
+    points = points_won(value, pins, opponent_pins)
+    return Contest { total, points, points_lost: stake - points }
   }
+
+  needed = target else panic("a league that has forfeits has targets")
+  points: Points = if pins >= needed { stake } else { 0 }
+  Contest { total, target, points, points_lost: stake - points }
+}
+
+// A series stays forfeited until it has a game that isn't.
+fn add_game(series: Int?, total: Int?) -> Int? {
+  if total is some(pins) { (series else 0) + pins } else { series }
 }
 
 // Returns how `team` did against `opponent`.
@@ -140,16 +220,19 @@ fn outcome(rules: Rules, team: [Entry], opponent: [Entry]) -> Outcome {
   claim is_right(result, rules, team, opponent)
   claim adds_up(result, rules, team, opponent)
 
-  var games = List<Contest>(), series = 0, opponent_series = 0
+  target = game_target(rules, team)
+  var games = List<Contest>()
+  var series: Int? = none, opponent_series: Int? = none
   for game in 0..rules.games_per_match {
     total = game_total(rules, team, game)
     opponent_total = game_total(rules, opponent, game)
-    games.push(contest(rules.game_points, total, opponent_total))
-    series += total
-    opponent_series += opponent_total
+    games.push(contest(rules.game_points, total, opponent_total, target))
+    series = add_game(series, total)
+    opponent_series = add_game(opponent_series, opponent_total)
   }
 
-  Outcome { games, series: contest(rules.series_points, series, opponent_series) }
+  series_target = target.map(pins => pins * rules.games_per_match)
+  Outcome { games, series: contest(rules.series_points, series, opponent_series, series_target) }
 }
 
 // Returns the home team's outcome, and then the away team's.
@@ -157,13 +240,17 @@ pub fn score_match(rules: Rules, home: [Entry], away: [Entry]) -> (Outcome, Outc
   claim is_right(result.0, rules, home, away), is_right(result.1, rules, away, home)
   claim adds_up(result.0, rules, home, away), adds_up(result.1, rules, away, home)
 
-  // No point is lost or made up, in any game or in the series.
+  // No point is lost or made up, in any game or in the series: each is won or unearned.
   claim every game in 0..rules.games_per_match {
-    result.0.games[game].points.units + result.1.games[game].points.units
+    result.0.games[game].points.units
+        + result.1.games[game].points.units
+        + unearned_part(rules.game_points, in_game(rules, home, game), in_game(rules, away, game))
       == rules.game_points.units * 10
   }
 
-  claim result.0.series.points.units + result.1.series.points.units
+  claim result.0.series.points.units
+      + result.1.series.points.units
+      + unearned_part(rules.series_points, in_series(rules, home), in_series(rules, away))
     == rules.series_points.units * 10
 
   (outcome(rules, home, away), outcome(rules, away, home))

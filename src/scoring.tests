@@ -1,4 +1,5 @@
-import ./samples { usual_rules }
+import ./league_rules { ForfeitRules }
+import ./samples { forfeit_rules, usual_rules }
 
 fn bowls(average: Score, scores: [Score]) -> Entry {
   Entry { average, games: scores.map(pins => Game.bowled(pins)) }
@@ -31,4 +32,50 @@ test "each bowler's handicap drops its fraction before they're added up" {
 test "an absentee's handicap comes from their average, and not from their absentee score" {
   late = [Entry { average: 150, games: [:absent, :bowled(100), :bowled(100)] }]
   expect outcome(usual_rules, late, late).games.map(game => game.total) == [185, 145, 145]
+}
+
+// Two scratch bowlers, whose target is 360. The second misses each game that's none.
+fn pair(first: [Score], second: [Score?]) -> List<Entry> {
+  games = second.map(game => if game is some(pins) { Game.bowled(pins) } else { Game.absent })
+  [bowls(200, first), Entry { average: 200, games }]
+}
+
+const stays_home: List<Entry> =
+  List.filled(2, Entry { average: 200, games: [:absent, :absent, :absent] })
+
+test "a team that stays home gets nothing, and its opponent has to reach a target" {
+  (present, absent) = score_match(forfeit_rules, pair([181, 180, 179], [180, 180, 180]), stays_home)
+  expect present == Outcome {
+    games: [
+      Contest { total: 361, target: 360, points: 2, points_lost: 0 },
+      Contest { total: 360, target: 360, points: 2, points_lost: 0 },
+      Contest { total: 359, target: 360, points: 0, points_lost: 2 },
+    ],
+    series: Contest { total: 1080, target: 1080, points: 1, points_lost: 0 },
+  }
+
+  expect absent == Outcome {
+    games: List.filled(3, Contest { total: none, points: 0, points_lost: 2 }),
+    series: Contest { total: none, points: 0, points_lost: 1 },
+  }
+}
+
+test "a score of 0 makes a lineup legal, and a forfeited game adds nothing to the series" {
+  short = pair([300, 300, 300], [none, 0, none])
+  (ours, theirs) = score_match(forfeit_rules, short, pair([50, 50, 50], [50, 50, 50]))
+  expect ours.games.map(game => game.total) == [none, 300, none]
+  expect ours.series == Contest { total: 300, points: 0.5, points_lost: 0.5 }
+  expect theirs.games.map(game => game.target) == [360, none, 360]
+}
+
+test "a team that forfeits a game still needs the whole series target" {
+  played = outcome(forfeit_rules, pair([250, 250, 250], [none, 250, 250]), stays_home)
+  expect played.games[0] == Contest { total: none, points: 0, points_lost: 2 }
+  expect played.series == Contest { total: 1000, target: 1080, points: 0, points_lost: 1 }
+}
+
+test "a target counts absentees and handicaps, and no average less the margin is below 0" {
+  rules = Rules { ..forfeit_rules, forfeits: ForfeitRules { legal_lineup: 1, target_margin: 20 } }
+  team = [bowls(10, [0, 0, 0]), Entry { average: 150, games: [:absent, :absent, :absent] }]
+  expect outcome(rules, team, stays_home).games[0].target == (0 + 171) + (130 + 45)
 }

@@ -43,7 +43,7 @@ fn rank(team_count: Size, results: [Standing]) -> List<Standing> {
 }
 
 fn one_match(team: Size, outcome: Outcome) -> Standing {
-  Standing { team, won: outcome.points(), lost: outcome.points_lost(), pins: outcome.series.total }
+  Standing { team, won: outcome.points(), lost: outcome.points_lost(), pins: outcome.pins() }
 }
 
 // The spec's terms, for claims: what one side of a match takes from the other, in the units of
@@ -86,8 +86,8 @@ spec fn lost_by(season: Season, matches: [Match], team: Int, week: Int) -> Int {
       played,
       team,
       week,
-      points_taken(season, played.week, played.away, played.home),
-      points_taken(season, played.week, played.home, played.away),
+      at_stake(season.rules) - points_taken(season, played.week, played.home, played.away),
+      at_stake(season.rules) - points_taken(season, played.week, played.away, played.home),
     )
   )
 }
