@@ -192,6 +192,11 @@ fn League.standings(self, through: Int) -> Text {
     }
   }
 
+  if @forfeits is not none {
+    bowled = @fixtures.count(each => each.week <= through and @is_bowled(each))
+    text += "Unearned points: {from_thousandths(bowled * @stakes().sum() - won.sum())} "
+  }
+
   text
 }
 

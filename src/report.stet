@@ -6,7 +6,7 @@ import ./league_rules { Rules }
 import ./matchups_file { Matchup }
 import ./scoring { Outcome }
 import ./season { Lineup, Match, Season }
-import ./standings
+import ./standings { Standings }
 
 // The report after `week`, which is 0 before the season. Later weeks make no difference to it.
 pub fn for_week(league: Season, matchups: [Matchup], week: Int) -> Text {
@@ -43,7 +43,7 @@ fn rules_summary(rules: Rules) -> Text {
 }
 
 fn standings_table(league: Season, week: Int) -> Text {
-  ranked = standings.standings_after(league, week)
+  Standings { rows: ranked, unearned } = standings.standings_after(league, week)
   var rows: List<List<Text>> = [["Place", "Team", "Won", "Lost", "Pins"]]
   for row in ranked {
     rows.push([
@@ -55,7 +55,9 @@ fn standings_table(league: Season, week: Int) -> Text {
     ])
   }
 
-  columns(rows, 2)
+  var text = columns(rows, 2)
+  if league.rules.forfeits is not none { text += "Unearned points: {short(unearned)}\n" }
+  text
 }
 
 fn match_section(league: Season, matchup: Matchup) -> Text {

@@ -1,10 +1,13 @@
 // Adds up each team's points, and ranks the teams.
 import ./league_rules { Points }
-import ./scoring { Outcome, at_stake, points_of, series_of }
+import ./scoring { Outcome, at_stake, points_of, series_of, unearned_of }
 import ./season { Lineup, Match, Season, entries_in }
 
 // `pins` includes handicaps and absentee scores.
 pub data Standing { team: Size, won: Points = 0, lost: Points = 0, pins: Int = 0 }
+
+// `rows` has the leader first, and `unearned` is the points that nobody won.
+pub data Standings { rows: List<Standing>, unearned: Points }
 
 pub fn Standing.is_ahead_of(self, other: Standing) -> Bool {
   @won > other.won or (@won == other.won and @pins > other.pins)
@@ -104,27 +107,43 @@ spec fn pins_by(season: Season, matches: [Match], team: Int, week: Int) -> Int {
   )
 }
 
-pub fn standings_after(season: Season, week: Int) -> List<Standing> {
-  claim result.size == season.teams.size
-  claim every team in 0..season.teams.size { result.count(row => row.team == team) == 1 }
+spec fn unearned_in(season: Season, matches: [Match], week: Int) -> Int {
+  matches.sum(played => if played.week <= week {
+    unearned_of(
+      season.rules,
+      entries_in(season.bowlers, played.week, played.home),
+      entries_in(season.bowlers, played.week, played.away),
+    )
+  } else {
+    0
+  })
+}
+
+pub fn standings_after(season: Season, week: Int) -> Standings {
+  claim result.rows.size == season.teams.size
+  claim every team in 0..season.teams.size { result.rows.count(row => row.team == team) == 1 }
 
   // A team has the points and the pins of all its matches up to that week, and of no others.
-  claim every row in result {
+  claim every row in result.rows {
     row.won.units == won_by(season, season.matches, row.team, week)
       and row.lost.units == lost_by(season, season.matches, row.team, week)
       and row.pins == pins_by(season, season.matches, row.team, week)
   }
 
-  // No point is lost or made up: the teams have, between them, all that those matches had at stake.
-  claim result.sum(row => row.won.units)
+  claim result.unearned.units == unearned_in(season, season.matches, week)
+  claim if season.rules.forfeits is none { result.unearned == 0 }
+
+  // No point is lost or made up: all that those matches had at stake is won or unearned.
+  claim result.rows.sum(row => row.won.units) + result.unearned.units
     == season.matches.sum(played => if played.week <= week { at_stake(season.rules) } else { 0 })
 
   // No team is below one with fewer points, or with the same points and fewer pins.
-  claim every at in 1..result.size {
-    (result[at].won.units, result[at].pins) <= (result[at - 1].won.units, result[at - 1].pins)
+  claim every at in 1..result.rows.size {
+    (result.rows[at].won.units, result.rows[at].pins)
+      <= (result.rows[at - 1].won.units, result.rows[at - 1].pins)
   }
 
-  var results = List<Standing>()
+  var results = List<Standing>(), unearned = Points.units(0)
   for at, played in season.matches {
     invariant every team: Size {
       results.sum(each => if each.team == team { each.won.units } else { 0 })
@@ -141,7 +160,8 @@ pub fn standings_after(season: Season, week: Int) -> List<Standing> {
         == pins_by(season, season.matches[..at], team, week)
     }
 
-    invariant results.sum(each => each.won.units)
+    invariant unearned.units == unearned_in(season, season.matches[..at], week)
+    invariant results.sum(each => each.won.units) + unearned.units
       == season.matches[..at].sum(each => if each.week <= week {
         at_stake(season.rules)
       } else {
@@ -157,7 +177,8 @@ pub fn standings_after(season: Season, week: Int) -> List<Standing> {
     (home, away) = season.outcomes(played)
     results.push(one_match(played.home.team, home))
     results.push(one_match(played.away.team, away))
+    unearned += home.points_lost() - away.points()
   }
 
-  rank(season.teams.size, results)
+  Standings { rows: rank(season.teams.size, results), unearned }
 }

@@ -1,5 +1,5 @@
 import ./bowler { Bowler, Week }
-import ./league_rules { Score }
+import ./league_rules { ForfeitRules, Rules, Score }
 import ./samples { usual_rules }
 import ./season { Line, Lineup, Match }
 
@@ -8,21 +8,21 @@ fn bowls(team: Size, pins: Score) -> Lineup {
   Lineup { team, lines: [Line { bowler: team, games: List.filled(3, :bowled(pins)) }] }
 }
 
-fn season_of(matches: [(Week, Lineup, Lineup)]) -> Season {
+fn season_of(matches: [(Week, Lineup, Lineup)], rules: Rules = usual_rules) -> Season {
   bowlers = List.filled_by(3, team => Bowler { name: "{team}", team, starting_average: 200 })
-  var league = Season.new(usual_rules, ["Aces", "Bears", "Cats"], bowlers)
+  var league = Season.new(rules, ["Aces", "Bears", "Cats"], bowlers)
   for (week, home, away) in matches { league.add(Match { week, home, away }) }
   league
 }
 
 test "the standings add up the weeks so far, and list a team that hasn't bowled" {
   league = season_of([(1, bowls(0, 200), bowls(1, 210)), (2, bowls(2, 220), bowls(1, 220))])
-  expect standings_after(league, 1) == [
+  expect standings_after(league, 1).rows == [
     Standing { team: 1, won: 7, lost: 0, pins: 630 },
     Standing { team: 0, won: 0, lost: 7, pins: 600 },
     Standing { team: 2 },
   ]
-  expect standings_after(league, 2) == [
+  expect standings_after(league, 2).rows == [
     Standing { team: 1, won: 10.5, lost: 3.5, pins: 1290 },
     Standing { team: 2, won: 3.5, lost: 3.5, pins: 660 },
     Standing { team: 0, won: 0, lost: 7, pins: 600 },
@@ -37,4 +37,34 @@ test "pins break a tie on points, and teams that are level on both share a place
     Standing { team: 3, won: 4, pins: 501 },
   ])
   expect rows.map(row => (row.place_in(rows), row.team)) == [(1, 2), (1, 3), (3, 1), (4, 0)]
+}
+
+// Everyone's first target is 190 a game.
+const with_forfeits = Rules {
+  ..usual_rules,
+  forfeits: ForfeitRules { legal_lineup: 1, target_margin: 10 },
+}
+
+fn stays_home(team: Size) -> Lineup {
+  Lineup { team, lines: [Line { bowler: team, games: List.filled(3, :absent) }] }
+}
+
+test "points that nobody wins are unearned, and both teams lose them" {
+  league = season_of(
+    [
+      (1, stays_home(0), bowls(1, 190)),
+      (2, bowls(2, 189), stays_home(0)),
+      (3, stays_home(1), stays_home(2)),
+    ],
+    with_forfeits,
+  )
+  expect [0, 1, 2].map(week => standings_after(league, week).unearned) == [0, 0, 7]
+  expect standings_after(league, 3) == Standings {
+    rows: [
+      Standing { team: 1, won: 7, lost: 7, pins: 570 },
+      Standing { team: 2, won: 0, lost: 14, pins: 567 },
+      Standing { team: 0, won: 0, lost: 14, pins: 0 },
+    ],
+    unearned: 14,
+  }
 }
