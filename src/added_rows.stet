@@ -65,8 +65,8 @@ proof fn lines_only_grow(
   old_rows: [ScoreRow],
   new_rows: [ScoreRow],
   week: Int,
-  team: Int,
-  opponent: Int,
+  team: Size?,
+  opponent: Size?,
 ) {
   require adds_to(old_rows, new_rows)
 

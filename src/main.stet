@@ -42,7 +42,7 @@ fn report_on(folder: Path, chosen_week: Week?) -> Text {
   claim before report.for_week(shown, shown_matchups, _) {
     rules_file.read returned shown.rules
       and matchups_file.read returned shown_matchups
-      and any roster_file.read(_) returned listed {
+      and any roster_file.read(_, _) returned listed {
         shown.bowlers.size == listed.bowlers.size and every at, member in shown.bowlers {
           member.starting_average == listed.bowlers[at].starting_average
         }
@@ -50,7 +50,7 @@ fn report_on(folder: Path, chosen_week: Week?) -> Text {
   }
 
   rules = rules_file.read(read_file(folder, rules_file.name))
-  roster = roster_file.read(read_file(folder, roster_file.name))
+  roster = roster_file.read(read_file(folder, roster_file.name), rules)
   matchups = matchups_file.read(read_file(folder, matchups_file.name), roster)
   matches = scores_file.read(read_file(folder, scores_file.name), rules, roster, matchups)
   if chosen_week is some(week) and not matches.any(played => played.week == week) {

@@ -1,49 +1,79 @@
 // Reads the schedule. It may run ahead of the scores, and a team may have two matches in a week, as
 // when one was postponed.
 import ./bowler { Week }
-import ./roster_file { Roster }
+import ./roster_file { Roster, is_bye }
+import ./rules_file
 import ./season { Match }
-import ./sheet
+import ./sheet { Row }
 
 pub const name = "matchups.csv"
 
-pub data Matchup { week: Week, home: Size, away: Size }
+// A bye has no away team, whichever column said BYE.
+pub data Matchup { week: Week, home: Size, away: Size? }
 
 pub fn Matchup.describe(self, roster: Roster) -> Text {
-  "week {@week}'s match of {roster.teams[@home]} and {roster.teams[@away]}"
+  away = @away else return "week {@week}'s bye for {roster.teams[@home]}"
+  "week {@week}'s match of {roster.teams[@home]} and {roster.teams[away]}"
 }
 
 pub fn Matchup.is_for(self, played: Match) -> Bool {
-  played.week == @week and played.home.team == @home and played.away.team == @away
+  played.week == @week and played.home.team == @home and played.away?.team == @away
 }
 
 pub fn read(text: Str, roster: Roster) -> List<Matchup> {
-  // No match is listed twice, either way round, since its scores would then count twice.
+  // No match or bye is listed twice, either way round, since its scores would then count twice.
   claim if succeeds {
     every at, matchup in result {
       matchup.home != matchup.away and every earlier in result[..at] {
         earlier != matchup
-          and earlier != Matchup { week: matchup.week, home: matchup.away, away: matchup.home }
+          and not (earlier.week == matchup.week
+            and earlier.home == matchup.away
+            and earlier.away == matchup.home)
       }
     }
   }
 
-  var matchups = List<Matchup>(), pairings = Set<(Week, Size, Size)>()
+  var matchups = List<Matchup>(), pairings = Set<Matchup>()
   for row in sheet.read(name, text, ["week", "team", "opponent"]).rows {
-    week = row.count("week")
-    home = roster.team_in(row, "team")
-    away = roster.team_in(row, "opponent")
-    if home == away {
-      fail row.problem("{roster.teams[home]} can't be its own opponent")
+    matchup = matchup_in(row, roster)
+    if not pairings.add(matchup) {
+      fail row.problem("{matchup.describe(roster)} is listed twice")
     }
 
-    matchup = Matchup { week, home, away }
-    if not pairings.add((week, min(home, away), max(home, away))) {
-      fail row.problem("{matchup.describe(roster)} is listed twice")
+    if matchup.away is some(away) {
+      pairings.add(Matchup { week: matchup.week, home: away, away: matchup.home })
     }
 
     matchups.push(matchup)
   }
 
   matchups
+}
+
+fn matchup_in(row: Row, roster: Roster) -> Matchup {
+  week = row.count("week")
+  match (side_in(row, "team", roster), side_in(row, "opponent", roster)) {
+    (some(home), some(away)) => {
+      if home == away {
+        fail row.problem("{roster.teams[home]} can't be its own opponent")
+      }
+
+      Matchup { week, home, away }
+    }
+    (some(home), none) | (none, some(home)) => Matchup { week, home, away: none }
+    (none, none) => fail row.problem("BYE can't be both the team and the opponent")
+  }
+}
+
+// Returns none for a bye.
+fn side_in(row: Row, heading: Str, roster: Roster) -> Size? {
+  if not roster.has_byes
+      and is_bye(row.text(heading))
+      and not roster.teams.any(team => is_bye(team)) {
+    fail row.problem(
+      "a bye needs the rules \"legal lineup\" and \"target margin\" in {rules_file.name}"
+    )
+  }
+
+  roster.team_or_bye_in(row, heading)
 }

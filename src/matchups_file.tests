@@ -1,11 +1,12 @@
-import ./samples { small_roster_file }
+import ./league_rules { Rules }
+import ./samples { forfeit_rules, small_roster_file, usual_rules }
 
-fn matchups(rows: Str) -> List<Matchup> {
-  read("week,team,opponent\n{rows}", roster_file.read(small_roster_file))
+fn matchups(rows: Str, rules: Rules = usual_rules) -> List<Matchup> {
+  read("week,team,opponent\n{rows}", roster_file.read(small_roster_file, rules))
 }
 
-fn problem_with(rows: Str) -> Text {
-  _ = matchups(rows) catch e { return e.describe() }
+fn problem_with(rows: Str, rules: Rules = usual_rules) -> Text {
+  _ = matchups(rows, rules) catch e { return e.describe() }
   "no problem"
 }
 
@@ -21,4 +22,27 @@ test "a matchup that can't be right is reported" {
   expect problem_with("0,Aces,Bears").starts_with(`matchups.csv, line 2: the week column has "0"`)
   expect problem_with("1,Aces,Bears\n1,Bears,Aces")
     == "matchups.csv, line 3: week 1's match of Bears and Aces is listed twice"
+}
+
+test "BYE may be in either column and any case, and a team with a bye may have a match too" {
+  expect matchups("1,Aces,BYE\n1,bye,Cats\n1,Aces,Cats", forfeit_rules) == [
+    Matchup { week: 1, home: 0, away: none },
+    Matchup { week: 1, home: 2, away: none },
+    Matchup { week: 1, home: 0, away: 2 },
+  ]
+}
+
+test "a team has one bye a week, and a bye needs a team" {
+  expect problem_with("1,Aces,BYE\n1,{each("Aces,Bye", "Bye,Aces")}", forfeit_rules)
+    == "matchups.csv, line 3: week 1's bye for Aces is listed twice"
+  expect problem_with("1,BYE,bye", forfeit_rules)
+    == "matchups.csv, line 2: BYE can't be both the team and the opponent"
+}
+
+test "without the rules for forfeits, BYE has to be a team" {
+  expect problem_with(each("1,Aces,BYE", "1,bye,Aces", "1,BYE,BYE"))
+    == `matchups.csv, line 2: a bye needs the rules "legal lineup" and "target margin" in rules.csv`
+
+  roster = roster_file.read("{small_roster_file}\nBye,Di,100", usual_rules)
+  expect read("week,team,opponent\n1,Aces,BYE", roster) == [Matchup { week: 1, home: 0, away: 3 }]
 }

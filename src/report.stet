@@ -65,20 +65,23 @@ fn match_section(league: Season, matchup: Matchup) -> Text {
   claim before Season.outcomes(_, scored) {
     scored.week == matchup.week
       and scored.home.team == matchup.home
-      and scored.away.team == matchup.away
+      and scored.away?.team == matchup.away
   }
 
   home_name = printf.replace_control_chars(league.teams[matchup.home])
-  away_name = printf.replace_control_chars(league.teams[matchup.away])
-  played = league.matches.first_where(each => matchup.is_for(each))
-    else return "MATCH: {home_name} v {away_name}, no scores yet\n"
+  away_name = matchup.away.map(team => printf.replace_control_chars(league.teams[team]))
+  played = league.matches.first_where(each => matchup.is_for(each)) else {
+    opponent = away_name else return "BYE: {home_name}, no scores yet\n"
+    return "MATCH: {home_name} v {opponent}, no scores yet\n"
+  }
 
   (home, away) = league.outcomes(played)
-  rows = lineup_rows(league, played.week, played.home, home)
-    + [[]]
-    + lineup_rows(league, played.week, played.away, away)
-  "MATCH: {home_name} {short(home.points())}, {away_name} {short(away.points())}\n"
-    + columns(rows, 1)
+  home_rows = lineup_rows(league, played.week, played.home, home)
+  (some(opponent), some(lineup)) = (away_name, played.away)
+    else return "BYE: {home_name} {short(home.points())}\n" + columns(home_rows, 1)
+
+  "MATCH: {home_name} {short(home.points())}, {opponent} {short(away.points())}\n"
+    + columns(home_rows + [[]] + lineup_rows(league, played.week, lineup, away), 1)
 }
 
 fn lineup_rows(league: Season, week: Week, lineup: Lineup, outcome: Outcome) -> List<List<Text>> {

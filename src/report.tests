@@ -82,3 +82,36 @@ test "the rules for forfeits follow the others" {
   expect rules_summary(forfeit_rules)
     == rules_summary(usual_rules) + "Legal lineup: 2. Target: average less 20.\n"
 }
+
+test "a bye is printed among the matches, with its team's table" {
+  var league = Season.new(forfeit_rules, ["Aces", "Bears"], List.filled_by(2, at => Bowler {
+    name: "B{at}",
+    team: 0,
+    starting_average: 200,
+  }))
+
+  lines = [
+    Line { bowler: 0, games: [:bowled(180), :bowled(179), :bowled(300)] },
+    Line { bowler: 1, games: [:bowled(180), :bowled(180), :absent] },
+  ]
+  league.add(Match { week: 1, home: Lineup { team: 0, lines }, away: none })
+  byes = [Matchup { week: 1, home: 1, away: none }, Matchup { week: 1, home: 0, away: none }]
+  expect for_week(league, byes, 1).contains("""
+    1      Aces     2     5   719
+    2      Bears    0     0     0
+    Unearned points: 5
+
+    BYE: Bears, no scores yet
+
+    BYE: Aces 2
+    Aces        Avg  Hcp  Game 1  Game 2  Game 3  Series
+      B0        200    0     180     179     300     659
+      B1        200    0     180     180    a190     550
+      Handicap                 0       0       0       0
+      Total                  360     359       F     719
+      Target                 360     360       -    1080
+      Points                   2       0       0       0
+
+    AVERAGES
+    """)
+}

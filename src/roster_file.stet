@@ -1,11 +1,13 @@
 // Reads the roster, and looks up the names that the other files use.
 import unicode { name_key }
 import ./bowler { Bowler }
+import ./league_rules { Rules }
 import ./sheet { Row }
 
 pub const name = "roster.csv"
 
 pub type Roster {
+  pub readonly has_byes: Bool,  // if not, BYE is a name like any other
   pub readonly teams: List<Text> = [],
   pub readonly bowlers: List<Bowler> = [],
   team_positions: Map<Text, Size> = Map(),
@@ -14,8 +16,10 @@ pub type Roster {
   // A season has to start with no games.
   claim every member in @bowlers { member.history.is_empty() }
 
-pub fn read(text: Str) -> Roster {
-  var roster = Roster {}
+pub fn is_bye(team: Str) -> Bool { name_key(team) == name_key("BYE") }
+
+pub fn read(text: Str, rules: Rules) -> Roster {
+  var roster = Roster { has_byes: rules.forfeits is not none }
   for row in sheet.read(name, text, ["team", "bowler", "starting average"]).rows { roster.add(row) }
   roster
 }
@@ -24,6 +28,12 @@ fn Roster.add(edit self, row: Row) {
   bowler_name = row.text("bowler")
   if @bowler_positions.has(name_key(bowler_name)) {
     fail row.problem("{bowler_name} is listed twice, and each bowler needs a name of their own")
+  }
+
+  if @has_byes and row.get("team") is some(team_name) and is_bye(team_name) {
+    fail row.problem(
+      "a team can't be called \"{team_name}\", which stands for a bye in this league"
+    )
   }
 
   team: Size? = if row.get("team") is some(team_name) { @add_team(team_name) } else { none }
@@ -44,6 +54,11 @@ fn Roster.add_team(edit self, team: Str) -> Size {
 pub fn Roster.team_in(self, row: Row, heading: Str) -> Size {
   team = row.text(heading)
   @team_positions.get(name_key(team)) else fail row.problem("{name} has no team called \"{team}\"")
+}
+
+// The same, or none for a bye.
+pub fn Roster.team_or_bye_in(self, row: Row, heading: Str) -> Size? {
+  if @has_byes and is_bye(row.text(heading)) { none } else { @team_in(row, heading) }
 }
 
 pub fn Roster.bowler_in(self, row: Row) -> Size {

@@ -5,20 +5,21 @@ part added_rows
 import ./bowler { Week }
 import ./league_rules { Rules }
 import ./matchups_file { Matchup }
-import ./season { Line, Lineup, Match, Season }
+import ./season { Line, Lineup, Match, Season, away_lines }
 
-pub data ScoreRow { line_number: Int, week: Week, team: Size, opponent: Size, line: Line }
+// A bye's rows have no opponent.
+pub data ScoreRow { line_number: Int, week: Week, team: Size, opponent: Size?, line: Line }
 
 pub type Mistake = repeated(ScoreRow) | wrong_size(Matchup, Lineup) | gap(Matchup, latest_week: Int)
 
 // The spec's terms, for claims.
-spec fn lines_of(rows: [ScoreRow], week: Int, team: Int, opponent: Int) -> [Line] {
+spec fn lines_of(rows: [ScoreRow], week: Int, team: Size?, opponent: Size?) -> [Line] {
   rows
     .filter(row => row.week == week and row.team == team and row.opponent == opponent)
     .map(row => row.line)
 }
 
-pub spec fn is_in(row: ScoreRow, week: Int, home: Int, away: Int) -> Bool {
+pub spec fn is_in(row: ScoreRow, week: Int, home: Size, away: Size?) -> Bool {
   row.week == week
     and ((row.team == home and row.opponent == away) or (row.team == away and row.opponent == home))
 }
@@ -36,11 +37,12 @@ spec fn has_repeat(rows: [ScoreRow]) -> Bool {
   }
 }
 
-// Both teams are all there, or else the match is still to come and no later week has begun.
+// Each team is all there, or else the match is still to come and no later week has begun.
 spec fn is_in_order(rows: [ScoreRow], rules: Rules, matchup: Matchup) -> Bool {
   if is_bowled(rows, matchup) {
     lines_of(rows, matchup.week, matchup.home, matchup.away).size == rules.bowlers_per_team
-      and lines_of(rows, matchup.week, matchup.away, matchup.home).size == rules.bowlers_per_team
+      and (matchup.away is none
+        or lines_of(rows, matchup.week, matchup.away, matchup.home).size == rules.bowlers_per_team)
   } else {
     every row in rows { row.week <= matchup.week }
   }
@@ -51,26 +53,26 @@ pub spec fn is_acceptable(rows: [ScoreRow], rules: Rules, matchups: [Matchup]) -
 }
 
 spec fn matchup_of(played: Match) -> Matchup {
-  Matchup { week: played.week, home: played.home.team, away: played.away.team }
+  Matchup { week: played.week, home: played.home.team, away: played.away?.team }
 }
 
 // There's a match for each matchup that has rows, and each team has just its own rows' lines.
 pub spec fn are_matches_of(matches: [Match], rows: [ScoreRow], matchups: [Matchup]) -> Bool {
   matches.map(played => matchup_of(played)) == matchups.filter(matchup => is_bowled(rows, matchup))
     and every played in matches {
-      played.home.lines == lines_of(rows, played.week, played.home.team, played.away.team)
-        and played.away.lines == lines_of(rows, played.week, played.away.team, played.home.team)
+      played.home.lines == lines_of(rows, played.week, played.home.team, played.away?.team)
+        and away_lines(played) == lines_of(rows, played.week, played.away?.team, played.home.team)
     }
 }
 
 spec fn counts_in(row: ScoreRow, played: Match) -> Bool {
   played.week == row.week
     and ((played.home.team == row.team
-        and played.away.team == row.opponent
+        and played.away?.team == row.opponent
         and played.home.lines.has(row.line))
-      or (played.away.team == row.team
+      or (played.away?.team == row.team
         and played.home.team == row.opponent
-        and played.away.lines.has(row.line)))
+        and away_lines(played).has(row.line)))
 }
 
 pub spec fn is_scheduled(row: ScoreRow, matchups: [Matchup]) -> Bool {
@@ -90,15 +92,15 @@ proof fn a_scheduled_row_counts(
 }
 
 // By week, team and opponent.
-type Lineups { lines: Map<(Week, Size, Size), List<Line>> = Map() }
+type Lineups { lines: Map<(Week, Size, Size?), List<Line>> = Map() }
 
 spec fn Lineups.holds(self, rows: [ScoreRow]) -> Bool {
-  every key: (Week, Size, Size) {
+  every key: (Week, Size, Size?) {
     (@lines.get(key) else []) == lines_of(rows, key.0, key.1, key.2)
   }
 }
 
-fn Lineups.get(self, week: Week, team: Size, opponent: Size) -> Lineup {
+fn Lineups.get(self, week: Week, team: Size, opponent: Size?) -> Lineup {
   Lineup { team, lines: @lines.get((week, team, opponent)) else [] }
 }
 
@@ -112,7 +114,8 @@ fn Lineups.of(rows: [ScoreRow]) -> Lineups {
     invariant not has_repeat(rows[..at])
 
     ScoreRow { week, team, opponent, line, .. } = row
-    so_far = lineups.get(week, team, opponent).lines + lineups.get(week, opponent, team).lines
+    var so_far = lineups.get(week, team, opponent).lines
+    if opponent is some(other) { so_far += lineups.get(week, other, team).lines }
     if so_far.any(other => other.bowler == line.bowler) { fail Mistake.repeated(row) }
     lineups.lines.get_or_insert((week, team, opponent), []).push(line)
   }
@@ -136,7 +139,7 @@ pub fn gather(rows: [ScoreRow], rules: Rules, matchups: [Matchup]) -> List<Match
   claim if succeeds {
     every played in result {
       played.home.lines.size == rules.bowlers_per_team
-        and played.away.lines.size == rules.bowlers_per_team
+        and (played.away is none or away_lines(played).size == rules.bowlers_per_team)
     }
   }
 
@@ -149,10 +152,13 @@ pub fn gather(rows: [ScoreRow], rules: Rules, matchups: [Matchup]) -> List<Match
     invariant are_matches_of(matches, rows, matchups[..at])
 
     home = lineups.get(matchup.week, matchup.home, matchup.away)
-    away = lineups.get(matchup.week, matchup.away, matchup.home)
-    if not home.lines.is_empty() or not away.lines.is_empty() {
+    away = matchup.away.map(team => lineups.get(matchup.week, team, matchup.home))
+    if not home.lines.is_empty() or (away is some(lineup) and not lineup.lines.is_empty()) {
       if home.lines.size != rules.bowlers_per_team { fail Mistake.wrong_size(matchup, home) }
-      if away.lines.size != rules.bowlers_per_team { fail Mistake.wrong_size(matchup, away) }
+      if away is some(lineup) and lineup.lines.size != rules.bowlers_per_team {
+        fail Mistake.wrong_size(matchup, lineup)
+      }
+
       matches.push(Match { week: matchup.week, home, away })
     } else if matchup.week < latest_week {
       // Filling this gap later would change the handicaps of matches that are already decided.

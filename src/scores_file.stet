@@ -10,7 +10,8 @@ import ./sheet { Problem, Row, Sheet }
 
 pub const name = "scores.csv"
 
-type Schedule { opponents: Map<(Week, Size), List<Size>> = Map() }  // by week and team
+// By week and team. An opponent of none is a bye.
+type Schedule { opponents: Map<(Week, Size), List<Size?>> = Map() }
 
 // Returns the matches that have been bowled, in the order of `matchups`.
 pub fn read(text: Str, rules: Rules, roster: Roster, matchups: [Matchup]) -> List<Match> {
@@ -110,8 +111,8 @@ fn Schedule.new(matchups: [Matchup]) -> Schedule {
     every opponent in opponents {
       any matchup in matchups {
         matchup.week == key.0
-          and ((matchup.home, matchup.away) == (key.1, opponent)
-            or (matchup.away, matchup.home) == (key.1, opponent))
+          and ((matchup.home == key.1 and matchup.away == opponent)
+            or (matchup.away == key.1 and matchup.home == opponent))
       }
     }
   }
@@ -120,28 +121,38 @@ fn Schedule.new(matchups: [Matchup]) -> Schedule {
   for matchup in matchups {
     Matchup { week, home, away } = matchup
     schedule.opponents.get_or_insert((week, home), []).push(away)
-    schedule.opponents.get_or_insert((week, away), []).push(home)
+    if away is some(team) {
+      schedule.opponents.get_or_insert((week, team), []).push(home)
+    }
   }
 
   schedule
 }
 
-// Returns the opponent of the match that a row belongs to.
-fn Schedule.opponent_in(self, row: Row, roster: Roster, week: Week, team: Size) -> Size {
+// Returns the opponent of the match that a row belongs to, or none for a bye.
+fn Schedule.opponent_in(self, row: Row, roster: Roster, week: Week, team: Size) -> Size? {
   opponents = @opponents.get((week, team)) else fail row.problem(
     "{roster.teams[team]} has no match in week {week} in {matchups_file.name}"
   )
   if row.get("opponent") is none {
     if opponents.size == 1 { return opponents[0] }
+    if opponents.has(none) {
+      fail row.problem(
+        "{roster.teams[team]} has a bye and {(opponents.size - 1).with_noun("match", "matches")} in week {week}, "
+          + "so put BYE or the other team in an opponent column"
+      )
+    }
+
     fail row.problem(
       "{roster.teams[team]} has {opponents.size} matches in week {week}, "
         + "so name the other team in an opponent column"
     )
   }
 
-  opponent = roster.team_in(row, "opponent")
+  opponent = roster.team_or_bye_in(row, "opponent")
   if not opponents.has(opponent) {
-    fail row.problem("{roster.teams[team]} doesn't play {roster.teams[opponent]} in week {week}")
+    other = opponent else fail row.problem("{roster.teams[team]} has no bye in week {week}")
+    fail row.problem("{roster.teams[team]} doesn't play {roster.teams[other]} in week {week}")
   }
 
   opponent

@@ -1,4 +1,4 @@
-import ./samples { small_roster_file, usual_rules }
+import ./samples { forfeit_rules, small_roster_file, usual_rules }
 import ./season { Lineup }
 
 const schedule = "week,team,opponent\n1,Aces,Bears\n2,Aces,Cats\n2,Bears,Aces\n3,Bears,Cats\n"
@@ -6,7 +6,7 @@ const headings = "week,team,bowler,game 1,game 2,game 3,opponent\n"
 const week_1 = "1,Aces,Ann,100,a,300\n1,Bears,Bob,A,A,0\n"
 
 fn matches_in(text: Str, rules: Rules = usual_rules) -> List<Match> {
-  roster = roster_file.read(small_roster_file)
+  roster = roster_file.read(small_roster_file, rules)
   read(text, rules, roster, matchups_file.read(schedule, roster))
 }
 
@@ -32,12 +32,15 @@ test "scores and absences are read, and matches that are still to come are left 
 }
 
 test "a bowler may stand in for another team" {
-  expect matches_in(headings + week_1.replace("Bob", "Al"))[0].away.lines[0].bowler == 3
+  expect matches_in(headings + week_1.replace("Bob", "Al"))[0].away
+      .map(away => away.lines[0].bowler)
+    == 3
 }
 
 test "a team with two matches in a week has to say which a row is for" {
   rows = "{week_1}2,Bears,Bob,1,1,1\n2,Aces,Ann,2,2,2"
-  expect matches_in("{headings}{rows},Bears")[1].away.lines[0].games[0] == :bowled(2)
+  expect matches_in("{headings}{rows},Bears")[1].away.map(away => away.lines[0].games[0])
+    == Game.bowled(2)
   expect problem_with(rows)
     == "scores.csv, line 5: Aces has 2 matches in week 2, "
       + "so name the other team in an opponent column"
@@ -145,4 +148,45 @@ test "a row with anything in a column that's read isn't blank, and such a column
   expect problem_with(row).starts_with("scores.csv, line 2: the game 1 column has")
   heading = each("week", "game 2", "opponent")
   expect problem_in("{heading},{headings}") == "scores.csv: two columns are headed \"{heading}\""
+}
+
+// In week 1 the Aces have a bye and a match, and the Cats have just a bye.
+fn with_byes(rows: Str) -> List<Match> {
+  roster = roster_file.read(small_roster_file, forfeit_rules)
+  matchups = "week,team,opponent\n1,Aces,BYE\n1,Bears,Aces\n1,BYE,Cats\n2,Bears,BYE\n"
+  read(headings + rows, forfeit_rules, roster, matchups_file.read(matchups, roster))
+}
+
+fn problem_with_byes(rows: Str) -> Text {
+  _ = with_byes(rows) catch e { return e.describe() }
+  "no problem"
+}
+
+test "a bye's rows name BYE only if they have to, and a bowler may be in two teams' byes" {
+  opponent = each("", "BYE")
+  matches = with_byes(
+    "1,Aces,Ann,1,1,1,bye\n1,Aces,Al,1,1,1,BYE\n1,Cats,Zoë,1,1,1,{opponent}\n1,Cats,Al,1,1,1"
+  )
+  expect matches.map(played => played.home.lines.map(line => line.bowler)) == [[0, 3], [2, 3]]
+  expect matches.all(played => played.away is none)
+  expect problem_with_byes("1,Aces,Ann,1,1,1")
+    == "scores.csv, line 2: Aces has a bye and 1 match in week 1, "
+      + "so put BYE or the other team in an opponent column"
+}
+
+test "a row can't be for a bye that isn't scheduled, or for BYE itself" {
+  expect problem_with_byes("1,Bears,Bob,1,1,1,BYE")
+    == "scores.csv, line 2: Bears has no bye in week 1"
+  no_team = `scores.csv, line 2: roster.csv has no team called "BYE"`
+  expect problem_with_byes("1,BYE,Bob,A,A,A,Cats") == no_team
+  expect problem_with("1,Aces,Ann,1,1,1,BYE") == no_team
+}
+
+test "a bye's rows are checked as a match's are" {
+  expect problem_with_byes("1,Cats,Zoë,1,1,1")
+    == "scores.csv: Cats has 1 bowler in week 1's bye for Cats, but needs 2, counting absentees"
+  expect problem_with_byes("1,Cats,Zoë,1,1,1\n1,Cats,Zoë,1,1,1")
+    == "scores.csv, line 3: Zoë is already in this match"
+  expect problem_with_byes("2,Bears,Bob,1,1,1\n2,Bears,Al,1,1,1")
+    .starts_with("scores.csv: week 1's bye for Aces has no scores, but week 2 does.")
 }

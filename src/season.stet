@@ -8,7 +8,9 @@ import ./scoring { Entry, Outcome }
 pub data Line { bowler: Size, games: List<Game> }
 
 pub data Lineup { team: Size, lines: List<Line> }
-pub data Match { week: Week, home: Lineup, away: Lineup }
+
+// A bye has no away team.
+pub data Match { week: Week, home: Lineup, away: Lineup? }
 
 pub type Season {
   pub readonly rules: Rules,
@@ -16,6 +18,9 @@ pub type Season {
   pub readonly bowlers: List<Bowler>,
   pub readonly matches: List<Match> = [],
 }
+  // Only a league that has forfeits has byes.
+  claim @rules.forfeits is not none or every played in @matches { played.away is not none }
+
   // After any week, a bowler's games and pins are just those that they bowled in its matches so
   // far.
   claim every at, member in @bowlers {
@@ -43,6 +48,10 @@ pub fn Season.new(
   season
 }
 
+pub spec fn away_lines(played: Match) -> [Line] {
+  if played.away is some(lineup) { lineup.lines } else { [] }
+}
+
 // The spec's terms, for claims: how many games a bowler really bowled in these lines, and their
 // pins.
 spec fn games_by(bowler: Int, lines: [Line]) -> Int {
@@ -64,7 +73,7 @@ spec fn pins_by(bowler: Int, lines: [Line]) -> Int {
 // The same, in the matches of the weeks up to and including `week`.
 spec fn games_through(bowler: Int, matches: [Match], week: Int) -> Int {
   matches.sum(played => if played.week <= week {
-    games_by(bowler, played.home.lines) + games_by(bowler, played.away.lines)
+    games_by(bowler, played.home.lines) + games_by(bowler, away_lines(played))
   } else {
     0
   })
@@ -72,7 +81,7 @@ spec fn games_through(bowler: Int, matches: [Match], week: Int) -> Int {
 
 spec fn pins_through(bowler: Int, matches: [Match], week: Int) -> Int {
   matches.sum(played => if played.week <= week {
-    pins_by(bowler, played.home.lines) + pins_by(bowler, played.away.lines)
+    pins_by(bowler, played.home.lines) + pins_by(bowler, away_lines(played))
   } else {
     0
   })
@@ -110,6 +119,7 @@ fn record_lines(edit bowlers: List<Bowler>, week: Week, lines: [Line]) {
 }
 
 pub fn Season.add(edit self, played: Match) {
+  require played.away is not none or @rules.forfeits is not none
   claim @matches == old @matches + [played], @rules == old @rules, @teams == old @teams
   claim @bowlers.size == (old @bowlers).size
 
@@ -120,13 +130,13 @@ pub fn Season.add(edit self, played: Match) {
       (old @bowlers)[at],
       after,
       played.week,
-      games_by(at, played.home.lines) + games_by(at, played.away.lines),
-      pins_by(at, played.home.lines) + pins_by(at, played.away.lines),
+      games_by(at, played.home.lines) + games_by(at, away_lines(played)),
+      pins_by(at, played.home.lines) + pins_by(at, away_lines(played)),
     )
   }
 
   record_lines(edit @bowlers, played.week, played.home.lines)
-  record_lines(edit @bowlers, played.week, played.away.lines)
+  if played.away is some(away) { record_lines(edit @bowlers, played.week, away.lines) }
   @matches.push(played)
 }
 
@@ -144,7 +154,8 @@ pub proof fn averages_come_from_the_matches(season: Season, bowler: Size, week: 
 }
 
 // Each line's games, with the average that its bowler had after the week before.
-pub spec fn entries_in(bowlers: [Bowler], week: Int, lineup: Lineup) -> [Entry] {
+pub spec fn entries_in(bowlers: [Bowler], week: Int, side: Lineup?) -> [Entry] {
+  lineup = side else return []
   lineup.lines.map(line => Entry {
     average: if bowlers.get(line.bowler) is some(member) {
       average_in(member, week - 1)
@@ -170,7 +181,8 @@ pub fn Season.entries(self, week: Week, lineup: Lineup) -> List<Entry> {
   })
 }
 
-// Returns the home team's outcome, and then the away team's.
+// Returns the home team's outcome, and then the away team's. A bye is bowled against a team with no
+// bowlers, which forfeits everything.
 pub fn Season.outcomes(self, played: Match) -> (Outcome, Outcome) {
   spec home = entries_in(@bowlers, played.week, played.home)
   spec away = entries_in(@bowlers, played.week, played.away)
@@ -178,11 +190,13 @@ pub fn Season.outcomes(self, played: Match) -> (Outcome, Outcome) {
   claim scoring.is_right(result.1, @rules, away, home)
   claim scoring.adds_up(result.0, @rules, home, away), scoring.adds_up(result.1, @rules, away, home)
 
-  scoring.score_match(
-    @rules,
-    @entries(played.week, played.home),
-    @entries(played.week, played.away),
-  )
+  opponent: List<Entry> = if played.away is some(lineup) {
+    @entries(played.week, lineup)
+  } else {
+    []
+  }
+
+  scoring.score_match(@rules, @entries(played.week, played.home), opponent)
 }
 
 // Adding a match changes no total and no point of a match of the same week or an earlier one.

@@ -22,7 +22,8 @@ fn season_of(matches: [Match]) -> Season {
 }
 
 fn Season.averages_in(self, played: Match) -> List<Score> {
-  [@entries(played.week, played.home)[0].average, @entries(played.week, played.away)[0].average]
+  away = played.away else panic("these tests have no byes")
+  [@entries(played.week, played.home)[0].average, @entries(played.week, away)[0].average]
 }
 
 test "a week's averages come from earlier weeks, and leave out absences" {

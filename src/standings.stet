@@ -51,7 +51,7 @@ fn one_match(team: Size, outcome: Outcome) -> Standing {
 
 // The spec's terms, for claims: what one side of a match takes from the other, in the units of
 // Points, and its pins.
-spec fn points_taken(season: Season, week: Int, side: Lineup, other: Lineup) -> Int {
+spec fn points_taken(season: Season, week: Int, side: Lineup?, other: Lineup?) -> Int {
   points_of(
     season.rules,
     entries_in(season.bowlers, week, side),
@@ -59,7 +59,7 @@ spec fn points_taken(season: Season, week: Int, side: Lineup, other: Lineup) -> 
   )
 }
 
-spec fn pins_scored(season: Season, week: Int, side: Lineup) -> Int {
+spec fn pins_scored(season: Season, week: Int, side: Lineup?) -> Int {
   series_of(season.rules, entries_in(season.bowlers, week, side), season.rules.games_per_match)
 }
 
@@ -68,7 +68,7 @@ spec fn pins_scored(season: Season, week: Int, side: Lineup) -> Int {
 spec fn part_of(played: Match, team: Int, week: Int, home: Int, away: Int) -> Int {
   if played.week > week { return 0 }
   (if played.home.team == team { home } else { 0 })
-    + (if played.away.team == team { away } else { 0 })
+    + (if played.away is some(lineup) and lineup.team == team { away } else { 0 })
 }
 
 spec fn won_by(season: Season, matches: [Match], team: Int, week: Int) -> Int {
@@ -176,7 +176,7 @@ pub fn standings_after(season: Season, week: Int) -> Standings {
     )
     (home, away) = season.outcomes(played)
     results.push(one_match(played.home.team, home))
-    results.push(one_match(played.away.team, away))
+    if played.away is some(lineup) { results.push(one_match(lineup.team, away)) }
     unearned += home.points_lost() - away.points()
   }
 
