@@ -46,19 +46,20 @@ fn draw_fixtures(edit rng: Rng, teams: [Text]) -> List<Fixture> {
 // The two teams' own members bowl, unless someone else stands in or they change sides.
 fn draw_cards(edit rng: Rng, league: League, fixture: Fixture, is_close: Bool) -> List<Card> {
   Fixture { week, home, away } = fixture
+  sides = [(home, away), (away, home)].filter(side => side.0 != "BYE")
+  places = sides.size * league.team_size
   var bowlers = league.members.filter(each => each.team == home)
     + league.members.filter(each => each.team == away)
     + league.members.filter(each => each.team != home and each.team != away)
-  if rng.chance(0.4) {
-    bowlers.swap(rng.below(2 * league.team_size), rng.below(bowlers.size))
-  }
+  if rng.chance(0.4) { bowlers.swap(rng.below(places), rng.below(bowlers.size)) }
 
+  absence_rate = if is_close { 0.05 } else { 0.2 }  // An absence usually breaks a tie.
   stays_home = [rng.chance(0.1), rng.chance(0.1)]
-  List.filled_by(2 * league.team_size, at => {
-    (team, opponent) = if at < league.team_size { (home, away) } else { (away, home) }
+  List.filled_by(places, at => {
+    (team, opponent) = sides[at / league.team_size]
     var games = List<Int?>()
     for _ in 0..league.games {
-      is_absent = stays_home[at / league.team_size] or rng.chance(0.2)
+      is_absent = stays_home[at / league.team_size] or rng.chance(absence_rate)
       games.push(if is_absent { none } else { draw_pins(edit rng, is_close) })
     }
 
@@ -68,7 +69,7 @@ fn draw_cards(edit rng: Rng, league: League, fixture: Fixture, is_close: Bool) -
 
 // Draws a league in which every match has been bowled.
 pub fn whole_season(edit rng: Rng, terms: Terms) -> League {
-  is_close = rng.chance(0.3)
+  is_close = rng.chance(0.4)
   team_size = rng.between(1, 3)
   members = draw_members(edit rng, team_size, is_close)
   var league = League {
@@ -84,7 +85,9 @@ pub fn whole_season(edit rng: Rng, terms: Terms) -> League {
     league.forfeits = draw_forfeits(edit rng, team_size, is_close)
   }
 
-  league.fixtures = draw_fixtures(edit rng, league.teams())
+  var sides = league.teams()
+  if league.forfeits is not none { sides.push("BYE") }
+  league.fixtures = draw_fixtures(edit rng, sides)
   league.cards =
     league.fixtures.flat_map(fixture => draw_cards(edit rng, league, fixture, is_close))
   rng.shuffle(edit league.cards)
@@ -135,7 +138,7 @@ test "the drawn leagues often have each case that the report treats differently"
   expect 3 <= leagues.count(league => league.report(league.latest_week()).contains(" 0.5 "))
 }
 
-test "the drawn leagues often have forfeits and targets, and often have no rules for them" {
+test "the drawn leagues often have forfeits, targets and byes, and often have no rules for them" {
   terms = Terms { base: 200, percent: 9000, penalty: 10, game_points: 200, series_points: 100 }
   var rng = random.new(1)
   reports = List.filled_by(100, _ => {
@@ -145,8 +148,8 @@ test "the drawn leagues often have forfeits and targets, and often have no rules
 
   expect 30 <= reports.count(report => not report.contains("Legal lineup"))
 
-  // A forfeited series, a forfeited game, and a target for only some of the games.
-  for words in [" F Points ", " Total F ", " Target - ", " - Points "] {
+  // A forfeited series, a forfeited game, a target for only some of the games, and a bye.
+  for words in [" F Points ", " Total F ", " Target - ", " - Points ", " BYE: "] {
     expect 5 <= reports.count(report => report.contains(words))
   }
 }

@@ -121,12 +121,12 @@ test "every week's whole report matches a plain model" (terms: Terms, seed: u64)
   )
 }
 
-// The text of each match that has scores, from the report of its week.
+// The text of each match or bye that has scores, from the report of its week.
 fn printed_matches(league: League) -> List<Text> {
   var matches = List<Text>()
   for week in Set.of(league.cards.map(card => card.week)) {
     text = run_command("l --week {week}").stdout.cut_text("AVERAGES").0
-    for section in text.split_text("MATCH: ").list()[1..] {
+    for section in text.replace("BYE: ", "MATCH: bye for ").split_text("MATCH: ").list()[1..] {
       if not section.contains("no scores yet") { matches.push("week {week}: {section}") }
     }
   }
@@ -210,17 +210,20 @@ type Slip =
   | unscheduled_week
 
 // Makes the slip at the card in position `at`, and returns a part of the message that it should
-// get.
-fn make_slip(edit league: League, slip: Slip, at: Size, edit rng: Rng) -> Text {
+// get. Returns none if that leaves a possible league, as when the latest week's bye loses all its
+// rows.
+fn make_slip(edit league: League, slip: Slip, at: Size, edit rng: Rng) -> Text? {
   card = copy league.cards[at]
   fixture = league.fixtures.first_where(each => each.has(card)) else panic("a card has a match")
   match slip {
     :missing_row => {
       league.cards.remove(at)
+      if not league.is_bowled(fixture) { return gap_message(league, fixture) }
       "{card.team} has {league.team_size - 1} bowler"
     }
     :missing_team => {
       league.cards.retain(other => not (fixture.has(other) and other.team == card.team))
+      if not league.is_bowled(fixture) { return gap_message(league, fixture) }
       "{card.team} has 0 bowlers"
     }
     :repeated_row => {
@@ -229,6 +232,7 @@ fn make_slip(edit league: League, slip: Slip, at: Size, edit rng: Rng) -> Text {
     }
     :repeated_name => {
       others = league.cards.filter(other => fixture.has(other) and other != card)
+      if others.is_empty() { return none }  // A team of one has a bye.
       league.cards[at].bowler = others[rng.below(others.size)].bowler
       "{league.cards[at].bowler} is already in this match"
     }
@@ -253,6 +257,12 @@ fn make_slip(edit league: League, slip: Slip, at: Size, edit rng: Rng) -> Text {
   }
 }
 
+fn gap_message(league: League, bye: Fixture) -> Text? {
+  if not league.has_gap() { return none }
+  team = if bye.home == "BYE" { bye.away } else { bye.home }
+  "week {bye.week}'s bye for {team} has no scores, but week {league.latest_week()} does"
+}
+
 test "any one slip in a league's scores is reported" (terms: Terms, seed: u64) with scenarios {
   var rng = random.new(seed)
   league = drawn.part_way(edit rng, drawn.whole_season(edit rng, terms))
@@ -262,7 +272,12 @@ test "any one slip in a league's scores is reported" (terms: Terms, seed: u64) w
       var mistaken = copy league
       reason = make_slip(edit mistaken, slip, rng.below(league.cards.size), edit rng)
       write_league(mistaken)
-      expect_refusal(reason)
+      if reason is some(message) {
+        expect_refusal(message)
+      } else {
+        expect run_single_spaced("l")
+          == CommandResult { stdout: mistaken.report(mistaken.latest_week()) }
+      }
     }
   )
 }

@@ -17,6 +17,8 @@ pub data Terms {
 
 pub data Forfeits { legal_lineup: Int, margin: Int }
 pub data Member { name: Text, team: Text?, starting: Int }
+
+// In a league with forfeits, either side may be BYE, which has no cards.
 pub data Fixture { week: Int, home: Text, away: Text }
 
 // A row of the scores, where a game of none is an absence.
@@ -234,6 +236,13 @@ fn League.recap(self, week: Int, team: Str, opponent: Str) -> Text {
 
 fn League.match_section(self, fixture: Fixture) -> Text {
   Fixture { week, home, away } = fixture
+  if @forfeits is not none and [home, away].has("BYE") {
+    team = if home == "BYE" { away } else { home }
+    if not @is_bowled(fixture) { return "BYE: {team}, no scores yet " }
+    return "BYE: {team} {from_thousandths(@points(week, team, "BYE").sum())} "
+      + @recap(week, team, "BYE")
+  }
+
   if not @is_bowled(fixture) { return "MATCH: {home} v {away}, no scores yet " }
   "MATCH: {home} {from_thousandths(@points(week, home, away).sum())}, "
     + "{away} {from_thousandths(@points(week, away, home).sum())} "
