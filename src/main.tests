@@ -282,20 +282,24 @@ test "any one slip in a league's scores is reported" (terms: Terms, seed: u64) w
   )
 }
 
-table LeagueFile | path: Str        | text: Str {
-  rules          | "l/rules.csv"    | rules_csv
-  roster         | "l/roster.csv"   | roster_csv
-  matchups       | "l/matchups.csv" | matchups_csv
-  scores         | "l/scores.csv"   | scores_csv
+table LeagueFile | path: Str        | text: Str    | byes_text: Str {
+  rules          | "l/rules.csv"    | rules_csv    | byes_rules
+  roster         | "l/roster.csv"   | roster_csv   | byes_roster
+  matchups       | "l/matchups.csv" | matchups_csv | byes_matchups
+  scores         | "l/scores.csv"   | scores_csv   | byes_scores
+}
+
+fn LeagueFile.sample(self, has_byes: Bool) -> Str {
+  if has_byes { @byes_text } else { @text }
 }
 
 // Changes one byte of a file, or cuts the file short there. If the files still make a league, the
 // report has to be that league's.
-fn check_damaged(file: LeagueFile, at: Size, new_byte: u8?) {
-  var files = LeagueFile.all.map(each => copy each.text.bytes)
+fn check_damaged(has_byes: Bool, file: LeagueFile, at: Size, new_byte: u8?) {
+  var files = LeagueFile.all.map(each => copy each.sample(has_byes).bytes)
   edit damaged = files[Int(file)]
   if new_byte is some(byte) { damaged[at] = byte } else { damaged.truncate(at) }
-  write_file(file.path, damaged)
+  for each_file in LeagueFile.all { write_file(each_file.path, files[Int(each_file)]) }
 
   run = run_single_spaced("l")
   if model_reader.read(files[0], files[1], files[2], files[3]) is some(league) {
@@ -311,14 +315,20 @@ test "a damaged file gets the right report or a message, and never a crash" (
   position: u16,
   new_byte: u8?,
 ) with scenarios {
-  with_example(() => check_damaged(file, Int(position) % file.text.size, new_byte))
+  with_example(
+    () => for has_byes in [false, true] {
+      check_damaged(has_byes, file, Int(position) % file.sample(has_byes).size, new_byte)
+    }
+  )
 }
 
 // Few random bytes leave a league that can be read, but these often do.
 test "a likely typo at any place gets the right report or a message" with scenarios {
-  file = each(LeagueFile.all)
+  (has_byes, file) = (each(false, true), each(LeagueFile.all))
   typo: u8? = each(none, '0', '1', '2', 'a', ' ', ',', '\n')
-  with_example(() => for at in 0..file.text.size { check_damaged(file, at, typo) })
+  with_example(
+    () => for at in 0..file.sample(has_byes).size { check_damaged(has_byes, file, at, typo) }
+  )
 }
 
 // Every character that Unicode counts as a space, and the underscore.

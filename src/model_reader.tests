@@ -2,7 +2,7 @@
 // none of the program's code. Each function returns none for what should be refused.
 import csv
 import unicode { name_key }
-import ./model { Card, Fixture, League, Member, Terms }
+import ./model { Card, Fixture, Forfeits, League, Member, Terms }
 
 // A row's cells by heading, without the blank ones.
 type Cells = Map<Text, Text>
@@ -76,7 +76,7 @@ fn read_rules(file: [u8]) -> League? {
   rows = (try read_table(file, ["rule", "value"])).rows
   var values = Cells()
   for row in rows { values[key(try row.get("rule"))] = try row.get("value") }
-  if rows.size != 7 { return none }
+  if rows.size != 7 and rows.size != 9 { return none }
 
   terms = Terms {
     base: try number(values.get("base"), 0, 300),
@@ -88,7 +88,15 @@ fn read_rules(file: [u8]) -> League? {
 
   games = try number(values.get("gamespermatch"), 1)
   team_size = try number(values.get("bowlersperteam"), 1)
-  League { terms, games, team_size, members: [], fixtures: [], cards: [] }
+  var forfeits: Forfeits? = none
+  if rows.size == 9 {
+    forfeits = Forfeits {
+      legal_lineup: try number(values.get("legallineup"), 1, team_size),
+      margin: try number(values.get("targetmargin"), 0, 300),
+    }
+  }
+
+  League { terms, games, team_size, forfeits, members: [], fixtures: [], cards: [] }
 }
 
 fn read_roster(file: [u8]) -> List<Member>? {
@@ -148,15 +156,22 @@ fn read_card(row: Cells, league: League) -> Card? {
 
 fn is_in_order(league: League, fixture: Fixture) -> Bool {
   cards = league.cards.filter(card => fixture.has(card))
-  sizes = [fixture.home, fixture.away].map(team => cards.count(card => card.team == team))
-  (cards.is_empty() or sizes == [league.team_size, league.team_size])
+  teams = [fixture.home, fixture.away].filter(side => league.teams().has(side))
+  sizes = teams.map(team => cards.count(card => card.team == team))
+  (cards.is_empty() or sizes.all(size => size == league.team_size))
     and not has_repeats(cards.map(card => card.bowler))
 }
 
 pub fn read(rules: [u8], roster: [u8], matchups: [u8], scores: [u8]) -> League? {
   var league = try read_rules(rules)
   league.members = try read_roster(roster)
-  league.fixtures = try read_matchups(matchups, league.teams())
+  var sides = league.teams()
+  if league.forfeits is not none {
+    if spelling(sides, "BYE") is not none { return none }
+    sides.push("BYE")
+  }
+
+  league.fixtures = try read_matchups(matchups, sides)
 
   sheet = try read_table(scores, ["week", "team", "bowler"], has_games: true)
   games = sheet.headings.filter(heading => is_game(heading))

@@ -36,3 +36,18 @@ awk -v teams=$teams -v weeks=$weeks '
 found=$(awk '/^[0-9]+ +T/ { teams++; won += $3 } END { print teams, won }' out)
 expected="$teams $((teams / 2 * weeks * 7))"
 [ "$found" = "$expected" ] || { echo "expected $expected, but got $found"; exit 1; }
+
+# The same league, where any absence is a forfeit and each week's first match becomes two byes.
+printf 'legal lineup,5\ntarget margin,10\n' >> rules.csv
+awk -F, '$2 == "T0" { print $1 ",T0,BYE"; print $1 ",BYE," $3; next } { print }' matchups.csv > byes
+mv byes matchups.csv
+"$PROGRAM" . > out
+
+# Every team had 7 points at stake each week, and each point was either won or unearned.
+found=$(awk -v stake=$((weeks * 7)) '
+  /^[0-9]+ +T/ { teams += ($3 + $4 == stake); points += $3 }
+  /^Unearned points:/ { points += $3 }
+  /^BYE:/ { byes++ }
+  END { print teams, points, byes }' out)
+expected="$teams $(((teams / 2 + 1) * weeks * 7)) 2"
+[ "$found" = "$expected" ] || { echo "with byes, expected $expected, but got $found"; exit 1; }
