@@ -35,6 +35,13 @@ pub fn read(text: Str, roster: Roster) -> List<Matchup> {
 
   var matchups = List<Matchup>(), pairings = Set<Matchup>()
   for row in sheet.read(name, text, ["week", "team", "opponent"]).rows {
+    invariant every listed in matchups {
+      pairings.has(listed)
+        and if listed.away is some(away) {
+          pairings.has(Matchup { week: listed.week, home: away, away: listed.home })
+        }
+    }
+
     matchup = matchup_in(row, roster)
     if not pairings.add(matchup) {
       fail row.problem("{matchup.describe(roster)} is listed twice")
@@ -51,6 +58,8 @@ pub fn read(text: Str, roster: Roster) -> List<Matchup> {
 }
 
 fn matchup_in(row: Row, roster: Roster) -> Matchup {
+  claim if succeeds { result.home != result.away }
+
   week = row.count("week")
   match (side_in(row, "team", roster), side_in(row, "opponent", roster)) {
     (some(home), some(away)) => {

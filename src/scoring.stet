@@ -215,6 +215,11 @@ fn add_game(series: Int?, total: Int?) -> Int? {
   if total is some(pins) { (series else 0) + pins } else { series }
 }
 
+spec fn is_series_so_far(series: Int?, rules: Rules, team: [Entry], games: Int) -> Bool {
+  (series else 0) == series_of(rules, team, games)
+    and (series is none) == every game in 0..games { forfeits(rules, team, game) }
+}
+
 // Returns how `team` did against `opponent`.
 fn outcome(rules: Rules, team: [Entry], opponent: [Entry]) -> Outcome {
   claim is_right(result, rules, team, opponent)
@@ -224,6 +229,9 @@ fn outcome(rules: Rules, team: [Entry], opponent: [Entry]) -> Outcome {
   var games = List<Contest>()
   var series: Int? = none, opponent_series: Int? = none
   for game in 0..rules.games_per_match {
+    invariant is_series_so_far(series, rules, team, game)
+    invariant is_series_so_far(opponent_series, rules, opponent, game)
+
     total = game_total(rules, team, game)
     opponent_total = game_total(rules, opponent, game)
     games.push(contest(rules.game_points, total, opponent_total, target))
