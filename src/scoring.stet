@@ -263,3 +263,34 @@ pub fn score_match(rules: Rules, home: [Entry], away: [Entry]) -> (Outcome, Outc
 
   (outcome(rules, home, away), outcome(rules, away, home))
 }
+
+// A team never gets a point or a pin from a game that it forfeited: whatever its bowlers scored in
+// such games, it ends the match with the same points and pins.
+pub proof fn forfeited_games_count_for_nothing(
+  rules: Rules,
+  team: [Entry],
+  rescored: [Entry],
+  opponent: [Entry],
+) {
+  require target_of(rules, team) == target_of(rules, rescored)
+  require every game in 0..rules.games_per_match {
+    forfeits(rules, team, game) == forfeits(rules, rescored, game)
+      and (forfeits(rules, team, game)
+        or total_of(rules, team, game) == total_of(rules, rescored, game))
+  }
+
+  claim points_of(rules, team, opponent) == points_of(rules, rescored, opponent)
+  claim series_of(rules, team, rules.games_per_match)
+    == series_of(rules, rescored, rules.games_per_match)
+}
+
+// A team that never turned up gets nothing, and nor does a bye's opponent, which has no bowlers.
+pub proof fn staying_home_earns_nothing(rules: Rules, team: [Entry], opponent: [Entry]) {
+  require rules.forfeits is not none
+  require every entry in team {
+    every game in entry.games { game is :absent }
+  }
+
+  claim points_of(rules, team, opponent) == 0
+  claim series_of(rules, team, rules.games_per_match) == 0
+}
