@@ -17,7 +17,7 @@ Copy [example/](example) and edit it in a spreadsheet (save as CSV UTF-8) or a t
 |-|-|-|
 | rules.csv | rule, value | rule below |
 | roster.csv | team, bowler, starting average | bowler. Leave the team blank for a substitute. |
-| matchups.csv | week, team, opponent | match, including any that are still to come |
+| matchups.csv | week, team, opponent | match or bye, including any that are still to come |
 | scores.csv | week, team, bowler, game 1, game 2, … | bowler in each match. A game is 0 to 300, or `A` for absent. |
 
 | Rule | Meaning | Values |
@@ -26,27 +26,39 @@ Copy [example/](example) and edit it in a spreadsheet (save as CSV UTF-8) or a t
 | absent penalty | An absentee scores their average less this, and keeps their handicap. | 0 to 300 |
 | game points, series points | For the higher total in each game, and over all the games. A tie splits them. | 0 to 1,000,000 |
 | games per match, bowlers per team | Each team needs exactly this many rows in a match, counting absentees. | 1 or more |
+| legal lineup | A team forfeits each game in which fewer of its bowlers than this have a score. | 1 to the bowlers per team |
+| target margin | A target counts each bowler's average less this. | 0 to 300 |
 
-The percentage and the points may have two decimal places.
+The percentage and the points may have two decimal places. A league gives both of the last two rules, or neither.
 
 - **A substitute** is on the roster, and their scores name the team that they bowled for, in place of the missing bowler's row.
 - **An empty place on a team** can be a made-up bowler, such as "Vacant", who is always absent. Two empty places in one match need two names, even on opposite teams.
 - **A postponed match** has to be moved, in matchups.csv, to the week in which it's bowled. If a team then has two matches in that week, add an `opponent` column to scores.csv, and fill it in for that team's rows.
 - **A correction** to an old week, a starting average or a rule can change old results, since the whole season is worked out afresh on each run. So can a match that's added to an old week in both matchups.csv and scores.csv.
 
+## Byes and forfeits
+These are only for a league that has a legal lineup and a target margin, such as [example-byes/](example-byes).
+
+- **A forfeited game** earns the team no points and no pins, and its total is shown as `F`. What was bowled in it still enters the averages. A team forfeits the series only if it forfeits every game. Enter a team that stays home with `A`s.
+- **A target** takes the place of an opponent that forfeits a game or the series. A game's target adds up each bowler's average less the margin (never below 0) and their handicap, absentees included. The series target is that times the games per match. Reaching a target earns all of its points, and falling short earns none.
+- **A bye** is a matchup with `BYE` as its team or its opponent, so no team can have that name. Enter the team's scores as usual, and it bowls against targets. A team may have one bye a week. If it has a match too, put `BYE` in the `opponent` column of the bye's rows.
+- **Unearned points** are those that nobody won, and the season's are shown under the standings. A team's Lost is all that it had at stake, less what it won.
+
 ## What's proved, and what's only tested
-The proofs start from the rows once they've been read, and end at the numbers before they're laid out. They cover any league, in runs that don't crash.
-- **Old matches stay as they were.** If rows are added anywhere in accepted scores, and those are still accepted, each old match has the same lineups, totals and points. This supposes that the rules, the roster and the matchups are unchanged.
+The proofs start from the rows once they've been read, and end at the numbers before they're laid out. They cover any league, in runs that don't crash. A bye counts as a match here, with rows for just one team.
+- **Old matches stay as they were.** If rows are added anywhere in accepted scores, and those are still accepted, each old match has the same lineups, totals, forfeits, targets and points. This supposes that the rules, the roster and the matchups are unchanged.
 - **Rows that have been read are refused just when** a bowler is in a match twice, a match that has any rows has too few or too many for either team, or a match has none though a later week does. Otherwise every row counts in its own match, which has no other rows and is listed only once.
 - **An average** is the bowler's pins over their games in the season's matches of earlier weeks, with the fraction dropped, or their starting average if there are none. Absences enter no average.
 - **A handicap** is the percentage of that average's shortfall, with the fraction dropped. A lower average never gets a smaller one.
-- **A team's total** is its scores, absentee scores and handicaps. The higher total takes the points of a game or a series, a tie halves them, and the two teams' shares add up to what was at stake.
-- **The standings** list every team once, with the points won, points lost and pins of all its matches up to that week, and never below a team with fewer points, or the same points and fewer pins. The points won add up to all that those matches had at stake.
+- **A team's total** is its scores, absentee scores and handicaps. If neither team forfeits a game or a series, the higher total takes its points, and a tie halves them.
+- **Forfeits and targets** follow the rules above. A team never gets a point or a pin from a game that it forfeited, and under those rules a team that's all absent gets nothing.
+- **Unearned points** are just those of the games and series that both teams forfeited, or in which a target was missed. A league without the two rules has none.
+- **The standings** list every team once, with the points won, points lost and pins of all its matches up to that week, and never below a team with fewer points, or the same points and fewer pins. The points won and the unearned points add up to all that those matches had at stake.
 - **The report** is made from all the accepted matches, with the rules, starting averages and matchups that were read. A matchup is never given the result of another week or other teams.
 
 These are only tested:
-- **Reading the files:** the CSV, the headings, the rules, looking up names, and telling which opponent a row is for. So is refusing a cell that's blank or can't be read, and a row that fits no matchup. Each run checks that a game is from 0 to 300.
+- **Reading the files:** the CSV, the headings, the rules, looking up names, recognizing `BYE`, and telling which opponent a row is for. So is refusing a cell that's blank or can't be read, and a row that fits no matchup. Each run checks that a game is from 0 to 300.
 - **A growing league:** that old matches also stay as they were when bowlers, teams or later weeks' matchups are added.
-- **Printing:** choosing the week, finding each matchup's result, putting each number beside the right name, the place numbers, each bowler's series, the team's handicap row, the layout, the messages and the exit codes.
+- **Printing:** choosing the week, finding each matchup's result, putting each number beside the right name, the place numbers, each bowler's series, the team's handicap row, the `F` and `-` marks, the layout, the messages and the exit codes.
 
-The tests run the whole command against a plain model, on drawn leagues that have substitutes, teams with no match or several in a week, partly scored weeks and decimals. They also enter those leagues' scores in batches, make slips in them, and add columns of the secretary's own. With a byte of the example's files damaged, the command has to refuse just what a plain reader does, and otherwise print the model's report. A typo that leaves a possible score can't be noticed.
+The tests run the whole command against a plain model, on drawn leagues that have substitutes, forfeits, byes, teams with no match or several in a week, partly scored weeks and decimals. They also enter those leagues' scores in batches, make slips in them, and add columns of the secretary's own. With a byte of either example's files damaged, the command has to refuse just what a plain reader does, and otherwise print the model's report. A typo that leaves a possible score can't be noticed.
