@@ -110,19 +110,4 @@ proof fn earlier_matchups(matches: [Match], rows: [ScoreRow], matchups: [Matchup
 
   claim matches.filter(each => each.week < week).map(each => matchup_of(each))
     == matchups.filter(each => each.week < week)
-
-  earlier_matchups_are_kept(rows, matchups, week)
-}
-
-proof fn earlier_matchups_are_kept(rows: [ScoreRow], matchups: [Matchup], week: Int) {
-  require every matchup in matchups {
-    if matchup.week < week { is_bowled(rows, matchup) }
-  }
-
-  claim matchups.filter(each => is_bowled(rows, each)).filter(each => each.week < week)
-    == matchups.filter(each => each.week < week)
-
-  if not matchups.is_empty() {
-    earlier_matchups_are_kept(rows, matchups[..matchups.size - 1], week)
-  }
 }

@@ -238,6 +238,8 @@ pub proof fn only_earlier_weeks_matter(one: Season, other: Season, played: Match
     average_in(member, played.week - 1) == average_in(other.bowlers[at], played.week - 1)
   } by {
     later_matches_add_nothing(at, one.matches, played.week)
+
+    // The same goes for the other season.
     later_matches_add_nothing(at, other.matches, played.week)
   }
 
