@@ -198,6 +198,10 @@ fn game_target(rules: Rules, team: [Entry]) -> Int? {
 
 // A total of none is a forfeit.
 fn contest(value: PointValue, total: Int?, opponent_total: Int?, target: Int?) -> Contest {
+  spec side = Side { forfeits: total is none, total: total else 0, target: target else 0 }
+  spec opponent = Side { forfeits: opponent_total is none, total: opponent_total else 0, target: 0 }
+  claim result.total == total, is_fair(result, value, side, opponent)
+
   stake = Points.units(value.units * 10)
   pins = total else return Contest { total, points: 0, points_lost: stake }
   if opponent_total is some(opponent_pins) {
