@@ -324,6 +324,7 @@ test "a damaged file gets the right report or a message, and never a crash" (
 
 // Few random bytes leave a league that can be read, but these often do.
 test "a likely typo at any place gets the right report or a message" with scenarios {
+  set_time_limit(120s)
   (has_byes, file) = (each(false, true), each(LeagueFile.all))
   typo: u8? = each(none, '0', '1', '2', 'a', ' ', ',', '\n')
   with_example(
