@@ -3,7 +3,7 @@
 ## Open questions about the spec
 Each has the answer that the program follows until the owner says otherwise.
 
-- **What if a league takes up `legal lineup` and `target margin` in mid-season?** They apply from week 1, like any other change of rules, so an old match with a short team gets a new result. To spare old weeks, the rules would need a week to start from.
+- **Do pins that were bowled in a forfeited game count as scratch pins?** No. The tiebreak's ticket counts "the pins that were bowled for" a team, and doesn't mention forfeits, but rule 8 says that a team never gets a pin from a game that it forfeited. So those games add nothing to Scratch, as they add nothing to Pins. Counting them would need an exception to rule 8.
 
 ## Rules that must always hold
 1. Adding new scores never changes an old forfeit, target or result: a week's averages and handicaps come only from earlier weeks.
@@ -15,9 +15,11 @@ Each has the answer that the program follows until the owner says otherwise.
 7. A missing, repeated or impossible score is reported, and never quietly decides a match.
 8. A team never gets a point or a pin from a game that it forfeited.
 9. The points won and the unearned points add up to all that was at stake.
+10. The tiebreak never changes anyone's points, average or handicap.
+11. Under `scratch pins`, of two teams that are level on points, the one with more scratch pins is always placed higher.
 
 ## Other rules
-- Names are matched without regard to case or to spaces at either end, and are printed as the roster first spells them. Headings and rule names also ignore underscores and spaces of any kind, including line breaks.
+- Names are matched without regard to case or to spaces at either end, and are printed as the roster first spells them. Headings, rule names and the tiebreak's value also ignore underscores and spaces of any kind, including line breaks.
 - Columns with other headings are ignored, and so is a row that's blank apart from those. A cell under no heading is refused.
 - A column is refused if it's for a game that the rules don't have, or is a second one for a game. It's a game's if its heading is "game" and a number, even as in "Game #4", "Game (4)" or "game 04".
 - A bowler may bowl in several matches in a week, for any team, but only once in each. Two teams meet at most once a week.
@@ -32,3 +34,6 @@ Each has the answer that the program follows until the owner says otherwise.
 - If only its opponent forfeits a game or the series, a team bowls it against a target, and takes all of its points for reaching that or none for falling short. A game's target is each bowler's average less the margin (never below 0), plus their handicap, absentees included. The series target is that times the games per match, even if the team forfeited some of them.
 - A bye counts as a match against an opponent that forfeits everything. Until it has scores, it has nothing at stake. Two teams' byes are separate matches, so one bowler may be in both.
 - A team's Lost is all that was at stake in its matches and byes, less what it won.
+- Any change of rules, including the tiebreak, applies from week 1. There's no starting week.
+- A team's scratch pins are those that were bowled for it, by its own bowlers or by substitutes, in the games that it didn't forfeit, up to the report's week. Handicaps and absentee scores add nothing.
+- Under `scratch pins`, teams are ranked by points won, then by scratch pins, and then by Pins. Teams that are level on all that they're ranked by share a place, and are in the order in which the roster first names them.
