@@ -12,7 +12,8 @@ pub data Contest {
   points_lost: Points,  // the rest of those at stake, whether or not the opponent won them
 }
 
-pub data Outcome { games: List<Contest>, series: Contest }
+// `scratch_pins` are those that were really knocked down, in the games that weren't forfeited.
+pub data Outcome { games: List<Contest>, series: Contest, scratch_pins: Int }
 
 pub fn Outcome.points(self) -> Points { @games.sum(game => game.points) + @series.points }
 
@@ -45,6 +46,17 @@ pub spec fn series_of(rules: Rules, team: [Entry], games: Int) -> Int {
   if games <= 0 { return 0 }
   last = if forfeits(rules, team, games - 1) { 0 } else { total_of(rules, team, games - 1) }
   series_of(rules, team, games - 1) + last
+}
+
+spec fn knocked_down(team: [Entry], game: Int) -> Int {
+  team.sum(entry => if entry.games.get(game) is some(:bowled(pins)) { pins } else { 0 })
+}
+
+// The scratch pins of the first `games` games, apart from those that were forfeited.
+pub spec fn scratch_of(rules: Rules, team: [Entry], games: Int) -> Int {
+  if games <= 0 { return 0 }
+  last = if forfeits(rules, team, games - 1) { 0 } else { knocked_down(team, games - 1) }
+  scratch_of(rules, team, games - 1) + last
 }
 
 spec fn target_of(rules: Rules, team: [Entry]) -> Int {
@@ -127,14 +139,15 @@ pub spec fn points_of(rules: Rules, team: [Entry], opponent: [Entry]) -> Int {
   ) + share_of(rules.series_points, in_series(rules, team), in_series(rules, opponent))
 }
 
-// A team's points add up to its own share, those that it lost to the rest, and its pins to its
-// series.
+// A team's points add up to its own share, those that it lost to the rest, its pins to its
+// series, and its scratch pins to what it knocked down.
 pub spec fn adds_up(played: Outcome, rules: Rules, team: [Entry], opponent: [Entry]) -> Bool {
   played.games.sum(game => game.points.units) + played.series.points.units
       == points_of(rules, team, opponent)
     and played.games.sum(game => game.points_lost.units) + played.series.points_lost.units
       == at_stake(rules) - points_of(rules, team, opponent)
     and played.pins() == series_of(rules, team, rules.games_per_match)
+    and played.scratch_pins == scratch_of(rules, team, rules.games_per_match)
 }
 
 // All the points of one match, in the units of Points.
@@ -188,6 +201,12 @@ fn game_total(rules: Rules, team: [Entry], game: Size) -> Int? {
   total
 }
 
+fn game_scratch_pins(team: [Entry], game: Size) -> Int {
+  claim result == knocked_down(team, game)
+
+  team.sum(entry => if entry.games[game] is :bowled(pins) { Int(pins) } else { 0 })
+}
+
 // Returns none in a league that has no forfeits.
 fn game_target(rules: Rules, team: [Entry]) -> Int? {
   claim if result is some(target) { target == target_of(rules, team) }
@@ -230,21 +249,27 @@ fn outcome(rules: Rules, team: [Entry], opponent: [Entry]) -> Outcome {
   claim adds_up(result, rules, team, opponent)
 
   target = game_target(rules, team)
-  var games = List<Contest>()
+  var games = List<Contest>(), scratch_pins = 0
   var series: Int? = none, opponent_series: Int? = none
   for game in 0..rules.games_per_match {
     invariant is_series_so_far(series, rules, team, game)
     invariant is_series_so_far(opponent_series, rules, opponent, game)
+    invariant scratch_pins == scratch_of(rules, team, game)
 
     total = game_total(rules, team, game)
     opponent_total = game_total(rules, opponent, game)
     games.push(contest(rules.game_points, total, opponent_total, target))
     series = add_game(series, total)
     opponent_series = add_game(opponent_series, opponent_total)
+    if total is not none { scratch_pins += game_scratch_pins(team, game) }
   }
 
   series_target = target.map(pins => pins * rules.games_per_match)
-  Outcome { games, series: contest(rules.series_points, series, opponent_series, series_target) }
+  Outcome {
+    games,
+    series: contest(rules.series_points, series, opponent_series, series_target),
+    scratch_pins,
+  }
 }
 
 // Returns the home team's outcome, and then the away team's.

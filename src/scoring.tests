@@ -15,6 +15,7 @@ test "handicaps can turn a loss into a win or a tie" {
       Contest { total: 199, points: 0, points_lost: 2 },
     ],
     series: Contest { total: 600, points: 0.5, points_lost: 0.5 },
+    scratch_pins: 465,
   }
 }
 
@@ -52,11 +53,13 @@ test "a team that stays home gets nothing, and its opponent has to reach a targe
       Contest { total: 359, target: 360, points: 0, points_lost: 2 },
     ],
     series: Contest { total: 1080, target: 1080, points: 1, points_lost: 0 },
+    scratch_pins: 1080,
   }
 
   expect absent == Outcome {
     games: List.filled(3, Contest { total: none, points: 0, points_lost: 2 }),
     series: Contest { total: none, points: 0, points_lost: 1 },
+    scratch_pins: 0,
   }
 }
 
@@ -78,4 +81,15 @@ test "a target counts absentees and handicaps, and no average less the margin is
   rules = Rules { ..forfeit_rules, forfeits: ForfeitRules { legal_lineup: 1, target_margin: 20 } }
   team = [bowls(10, [0, 0, 0]), Entry { average: 150, games: [:absent, :absent, :absent] }]
   expect outcome(rules, team, stays_home).games[0].target == (0 + 171) + (130 + 45)
+}
+
+test "scratch pins have no handicap and no absentee score" {
+  late = [Entry { average: 150, games: [:absent, :bowled(100), :bowled(101)] }]
+  expect outcome(usual_rules, late, late).scratch_pins == 201
+}
+
+test "a forfeited game adds no scratch pins, but a game against a target does" {
+  short = pair([300, 200, 300], [none, 1, none])
+  (ours, theirs) = score_match(forfeit_rules, short, pair([50, 50, 50], [50, 50, 50]))
+  expect (ours.scratch_pins, theirs.scratch_pins) == (201, 300)
 }

@@ -1,10 +1,16 @@
 // Adds up each team's points, and ranks the teams.
 import ./league_rules { Points }
-import ./scoring { Outcome, at_stake, points_of, series_of, unearned_of }
+import ./scoring { Outcome, at_stake, points_of, scratch_of, series_of, unearned_of }
 import ./season { Lineup, Match, Season, entries_in }
 
-// `pins` includes handicaps and absentee scores.
-pub data Standing { team: Size, won: Points = 0, lost: Points = 0, pins: Int = 0 }
+// `pins` includes handicaps and absentee scores, and `scratch_pins` doesn't.
+pub data Standing {
+  team: Size,
+  won: Points = 0,
+  lost: Points = 0,
+  pins: Int = 0,
+  scratch_pins: Int = 0,
+}
 
 // `rows` has the leader first, and `unearned` is the points that nobody won.
 pub data Standings { rows: List<Standing>, unearned: Points }
@@ -27,6 +33,8 @@ fn rank(team_count: Size, results: [Standing]) -> List<Standing> {
       and row.lost.units
         == results.sum(each => if each.team == row.team { each.lost.units } else { 0 })
       and row.pins == results.sum(each => if each.team == row.team { each.pins } else { 0 })
+      and row.scratch_pins
+        == results.sum(each => if each.team == row.team { each.scratch_pins } else { 0 })
   }
 
   claim result.sum(row => row.won.units) == results.sum(each => each.won.units)
@@ -39,6 +47,7 @@ fn rank(team_count: Size, results: [Standing]) -> List<Standing> {
     row.won += each.won
     row.lost += each.lost
     row.pins += each.pins
+    row.scratch_pins += each.scratch_pins
   }
 
   rows.sort_by(row => (-row.won, -row.pins))
@@ -46,7 +55,13 @@ fn rank(team_count: Size, results: [Standing]) -> List<Standing> {
 }
 
 fn one_match(team: Size, outcome: Outcome) -> Standing {
-  Standing { team, won: outcome.points(), lost: outcome.points_lost(), pins: outcome.pins() }
+  Standing {
+    team,
+    won: outcome.points(),
+    lost: outcome.points_lost(),
+    pins: outcome.pins(),
+    scratch_pins: outcome.scratch_pins,
+  }
 }
 
 // The spec's terms, for claims: what one side of a match takes from the other, in the units of
@@ -61,6 +76,10 @@ spec fn points_taken(season: Season, week: Int, side: Lineup?, other: Lineup?) -
 
 spec fn pins_scored(season: Season, week: Int, side: Lineup?) -> Int {
   series_of(season.rules, entries_in(season.bowlers, week, side), season.rules.games_per_match)
+}
+
+spec fn scratch_bowled(season: Season, week: Int, side: Lineup?) -> Int {
+  scratch_of(season.rules, entries_in(season.bowlers, week, side), season.rules.games_per_match)
 }
 
 // A team's part of a match's two amounts, which is 0 if it didn't play or the match is after
@@ -107,6 +126,18 @@ spec fn pins_by(season: Season, matches: [Match], team: Int, week: Int) -> Int {
   )
 }
 
+spec fn scratch_by(season: Season, matches: [Match], team: Int, week: Int) -> Int {
+  matches.sum(
+    played => part_of(
+      played,
+      team,
+      week,
+      scratch_bowled(season, played.week, played.home),
+      scratch_bowled(season, played.week, played.away),
+    )
+  )
+}
+
 spec fn unearned_in(season: Season, matches: [Match], week: Int) -> Int {
   matches.sum(played => if played.week <= week {
     unearned_of(
@@ -128,6 +159,7 @@ pub fn standings_after(season: Season, week: Int) -> Standings {
     row.won.units == won_by(season, season.matches, row.team, week)
       and row.lost.units == lost_by(season, season.matches, row.team, week)
       and row.pins == pins_by(season, season.matches, row.team, week)
+      and row.scratch_pins == scratch_by(season, season.matches, row.team, week)
   }
 
   claim result.unearned.units == unearned_in(season, season.matches, week)
@@ -158,6 +190,11 @@ pub fn standings_after(season: Season, week: Int) -> Standings {
     invariant every team: Size {
       results.sum(each => if each.team == team { each.pins } else { 0 })
         == pins_by(season, season.matches[..at], team, week)
+    }
+
+    invariant every team: Size {
+      results.sum(each => if each.team == team { each.scratch_pins } else { 0 })
+        == scratch_by(season, season.matches[..at], team, week)
     }
 
     invariant unearned.units == unearned_in(season, season.matches[..at], week)

@@ -18,14 +18,14 @@ fn season_of(matches: [(Week, Lineup, Lineup)], rules: Rules = usual_rules) -> S
 test "the standings add up the weeks so far, and list a team that hasn't bowled" {
   league = season_of([(1, bowls(0, 200), bowls(1, 210)), (2, bowls(2, 220), bowls(1, 220))])
   expect standings_after(league, 1).rows == [
-    Standing { team: 1, won: 7, lost: 0, pins: 630 },
-    Standing { team: 0, won: 0, lost: 7, pins: 600 },
+    Standing { team: 1, won: 7, lost: 0, pins: 630, scratch_pins: 630 },
+    Standing { team: 0, won: 0, lost: 7, pins: 600, scratch_pins: 600 },
     Standing { team: 2 },
   ]
   expect standings_after(league, 2).rows == [
-    Standing { team: 1, won: 10.5, lost: 3.5, pins: 1290 },
-    Standing { team: 2, won: 3.5, lost: 3.5, pins: 660 },
-    Standing { team: 0, won: 0, lost: 7, pins: 600 },
+    Standing { team: 1, won: 10.5, lost: 3.5, pins: 1290, scratch_pins: 1290 },
+    Standing { team: 2, won: 3.5, lost: 3.5, pins: 660, scratch_pins: 660 },
+    Standing { team: 0, won: 0, lost: 7, pins: 600, scratch_pins: 600 },
   ]
 }
 
@@ -61,10 +61,18 @@ test "points that nobody wins are unearned, and both teams lose them" {
   expect [0, 1, 2].map(week => standings_after(league, week).unearned) == [0, 0, 7]
   expect standings_after(league, 3) == Standings {
     rows: [
-      Standing { team: 1, won: 7, lost: 7, pins: 570 },
-      Standing { team: 2, won: 0, lost: 14, pins: 567 },
-      Standing { team: 0, won: 0, lost: 14, pins: 0 },
+      Standing { team: 1, won: 7, lost: 7, pins: 570, scratch_pins: 570 },
+      Standing { team: 2, won: 0, lost: 14, pins: 567, scratch_pins: 567 },
+      Standing { team: 0, won: 0, lost: 14, pins: 0, scratch_pins: 0 },
     ],
     unearned: 14,
   }
+}
+
+test "a substitute's scratch pins go to the team that they bowled for, with no handicap" {
+  with_sub = Lineup { ..bowls(2, 100), team: 0 }
+  rules = Rules { ..usual_rules, base: 210 }  // Everyone's first handicap is 9.
+  rows = standings_after(season_of([(1, with_sub, bowls(1, 90))], rules), 1).rows
+  expect rows.map(row => (row.team, row.pins, row.scratch_pins))
+    == [(0, 327, 300), (1, 297, 270), (2, 0, 0)]
 }
