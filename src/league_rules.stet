@@ -19,6 +19,12 @@ pub type Points = Decimal(3)
 // A team forfeits a game that fewer than `legal_lineup` bowl, and its opponent bowls for a target.
 pub data ForfeitRules { legal_lineup: Count, target_margin: Score }
 
+// What first separates teams that are level on points.
+pub table Tiebreak | title: Str {
+  pins             | "pins"
+  scratch_pins     | "scratch pins"
+}
+
 pub data Rules {
   base: Score,
   percentage: Percentage,
@@ -28,6 +34,7 @@ pub data Rules {
   games_per_match: Count,
   bowlers_per_team: Count,
   forfeits: ForfeitRules? = none,
+  tiebreak: Tiebreak = :pins,
 }
 
 // 100%, in the units of a Percentage.

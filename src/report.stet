@@ -39,20 +39,26 @@ fn rules_summary(rules: Rules) -> Text {
       + "Target: average less {forfeits.target_margin}.\n"
   }
 
+  if rules.tiebreak is :scratch_pins { text += "Tiebreak: scratch pins.\n" }
+
   text
 }
 
 fn standings_table(league: Season, week: Int) -> Text {
   Standings { rows: ranked, unearned } = standings.standings_after(league, week)
+  tiebreak = league.rules.tiebreak
   var rows: List<List<Text>> = [["Place", "Team", "Won", "Lost", "Pins"]]
+  if tiebreak is :scratch_pins { rows[0].push("Scratch") }
   for row in ranked {
-    rows.push([
-      "{row.place_in(ranked)}",
+    var cells: List<Text> = [
+      "{row.place_in(ranked, tiebreak)}",
       league.teams[row.team],
       short(row.won),
       short(row.lost),
       "{row.pins}",
-    ])
+    ]
+    if tiebreak is :scratch_pins { cells.push("{row.scratch_pins}") }
+    rows.push(cells)
   }
 
   var text = columns(rows, 2)

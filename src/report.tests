@@ -2,9 +2,9 @@ import ./bowler { Bowler }
 import ./samples { forfeit_rules, usual_rules }
 import ./season { Line }
 
-fn small_season(first_team: Str) -> Season {
+fn small_season(first_team: Str, rules: Rules = usual_rules) -> Season {
   var league = Season.new(
-    usual_rules,
+    rules,
     [first_team, "Bears", "Cats"],
     [
       Bowler { name: "Ann", team: 0, starting_average: 150 },
@@ -114,4 +114,21 @@ test "a bye is printed among the matches, with its team's table" {
 
     AVERAGES
     """)
+}
+
+test "a tiebreak on scratch pins follows the other rules" {
+  rules = each(usual_rules, forfeit_rules)
+  expect rules_summary(Rules { ..rules, tiebreak: :scratch_pins })
+    == rules_summary(rules) + "Tiebreak: scratch pins.\n"
+}
+
+test "the standings show the scratch pins that they're ranked by" {
+  league = small_season("Aces", Rules { ..usual_rules, tiebreak: :scratch_pins })
+  expect standings_table(league, 1) == """
+    Place  Team   Won  Lost  Pins  Scratch
+    1      Bears  3.5   3.5   594      594
+    2      Aces   3.5   3.5   594      319
+    3      Cats     0     0     0        0
+
+    """
 }

@@ -1,5 +1,5 @@
 // Adds up each team's points, and ranks the teams.
-import ./league_rules { Points }
+import ./league_rules { Points, Tiebreak }
 import ./scoring { Outcome, at_stake, points_of, scratch_of, series_of, unearned_of }
 import ./season { Lineup, Match, Season, entries_in }
 
@@ -15,17 +15,20 @@ pub data Standing {
 // `rows` has the leader first, and `unearned` is the points that nobody won.
 pub data Standings { rows: List<Standing>, unearned: Points }
 
-pub fn Standing.is_ahead_of(self, other: Standing) -> Bool {
-  @won > other.won or (@won == other.won and @pins > other.pins)
+pub fn Standing.is_ahead_of(self, other: Standing, tiebreak: Tiebreak) -> Bool {
+  match tiebreak {
+    :pins => (@won, @pins) > (other.won, other.pins)
+    :scratch_pins => (@won, @scratch_pins, @pins) > (other.won, other.scratch_pins, other.pins)
+  }
 }
 
-// Teams that are level on points and pins share a place.
-pub fn Standing.place_in(self, standings: [Standing]) -> Int {
-  1 + standings.count(other => other.is_ahead_of(self))
+// Teams that are level on all that they're ranked by share a place.
+pub fn Standing.place_in(self, standings: [Standing], tiebreak: Tiebreak) -> Int {
+  1 + standings.count(other => other.is_ahead_of(self, tiebreak))
 }
 
 // Adds up the rows of each team, and puts the leader first.
-fn rank(team_count: Size, results: [Standing]) -> List<Standing> {
+fn rank(team_count: Size, results: [Standing], tiebreak: Tiebreak) -> List<Standing> {
   claim result.size == team_count
   claim every team in 0..team_count { result.count(row => row.team == team) == 1 }
   claim every row in result {
@@ -38,7 +41,7 @@ fn rank(team_count: Size, results: [Standing]) -> List<Standing> {
   }
 
   claim result.sum(row => row.won.units) == results.sum(each => each.won.units)
-  claim every at in 1..result.size { not result[at].is_ahead_of(result[at - 1]) }
+  claim every at in 1..result.size { not result[at].is_ahead_of(result[at - 1], tiebreak) }
   claim every at in 1..result.size { result[at].won <= result[at - 1].won }
 
   var rows = List.filled_by(team_count, team => Standing { team })
@@ -50,7 +53,11 @@ fn rank(team_count: Size, results: [Standing]) -> List<Standing> {
     row.scratch_pins += each.scratch_pins
   }
 
-  rows.sort_by(row => (-row.won, -row.pins))
+  match tiebreak {
+    :pins => rows.sort_by(row => (-row.won, -row.pins))
+    :scratch_pins => rows.sort_by(row => (-row.won, -row.scratch_pins, -row.pins))
+  }
+
   rows
 }
 
@@ -169,10 +176,14 @@ pub fn standings_after(season: Season, week: Int) -> Standings {
   claim result.rows.sum(row => row.won.units) + result.unearned.units
     == season.matches.sum(played => if played.week <= week { at_stake(season.rules) } else { 0 })
 
-  // No team is below one with fewer points, or with the same points and fewer pins.
+  // No team is below one with fewer points, or with the same points and a worse tiebreak.
   claim every at in 1..result.rows.size {
-    (result.rows[at].won.units, result.rows[at].pins)
-      <= (result.rows[at - 1].won.units, result.rows[at - 1].pins)
+    (above, below) = (result.rows[at - 1], result.rows[at])
+    match season.rules.tiebreak {
+      :pins => (below.won.units, below.pins) <= (above.won.units, above.pins)
+      :scratch_pins => (below.won.units, below.scratch_pins, below.pins)
+        <= (above.won.units, above.scratch_pins, above.pins)
+    }
   }
 
   var results = List<Standing>(), unearned = Points.units(0)
@@ -217,5 +228,5 @@ pub fn standings_after(season: Season, week: Int) -> Standings {
     unearned += home.points_lost() - away.points()
   }
 
-  Standings { rows: rank(season.teams.size, results), unearned }
+  Standings { rows: rank(season.teams.size, results, season.rules.tiebreak), unearned }
 }

@@ -30,13 +30,33 @@ test "the standings add up the weeks so far, and list a team that hasn't bowled"
 }
 
 test "pins break a tie on points, and teams that are level on both share a place" {
-  rows = rank(4, [
-    Standing { team: 0, won: 3, pins: 900 },
-    Standing { team: 1, won: 4, pins: 500 },
-    Standing { team: 2, won: 4, pins: 501 },
-    Standing { team: 3, won: 4, pins: 501 },
-  ])
-  expect rows.map(row => (row.place_in(rows), row.team)) == [(1, 2), (1, 3), (3, 1), (4, 0)]
+  rows = rank(
+    4,
+    [
+      Standing { team: 0, won: 3, pins: 900 },
+      Standing { team: 1, won: 4, pins: 500, scratch_pins: 500 },
+      Standing { team: 2, won: 4, pins: 501 },
+      Standing { team: 3, won: 4, pins: 501, scratch_pins: 1 },
+    ],
+    :pins,
+  )
+  expect rows.map(row => (row.place_in(rows, :pins), row.team)) == [(1, 2), (1, 3), (3, 1), (4, 0)]
+}
+
+test "scratch pins come between points and pins, and teams level on all three share a place" {
+  rows = rank(
+    5,
+    [
+      Standing { team: 0, won: 3, pins: 900, scratch_pins: 900 },
+      Standing { team: 1, won: 4, pins: 600, scratch_pins: 400 },
+      Standing { team: 2, won: 4, pins: 500, scratch_pins: 401 },
+      Standing { team: 3, won: 4, pins: 501, scratch_pins: 401 },
+      Standing { team: 4, won: 4, pins: 500, scratch_pins: 401 },
+    ],
+    :scratch_pins,
+  )
+  expect rows.map(row => (row.place_in(rows, :scratch_pins), row.team))
+    == [(1, 3), (2, 2), (2, 4), (4, 1), (5, 0)]
 }
 
 // Everyone's first target is 190 a game.
