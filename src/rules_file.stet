@@ -1,6 +1,6 @@
 // Reads the league's rules, which have a row each. All are required, since leagues differ on all,
-// except that a league may leave out both of the rules for forfeits.
-import ./league_rules { Count, ForfeitRules, Hundredths, Percentage, PointValue, Rules }
+// except that a league may leave out the tiebreak, and both of the rules for forfeits.
+import ./league_rules { Count, ForfeitRules, Hundredths, Percentage, PointValue, Rules, Tiebreak }
 import ./sheet { Row, Sheet, heading_key }
 
 pub const name = "rules.csv"
@@ -15,6 +15,7 @@ table Rule         | title: Str {
   bowlers_per_team | "bowlers per team"
   legal_lineup     | "legal lineup"
   target_margin    | "target margin"
+  tiebreak         | "tiebreak"
 }
 
 pub fn read(text: Str) -> Rules {
@@ -41,6 +42,8 @@ pub fn read(text: Str) -> Rules {
       target_margin: row_for(rules, :target_margin).score("value"),
     }
   }
+
+  if seen.has(:tiebreak) { league.tiebreak = tiebreak(row_for(rules, :tiebreak)) }
 
   league
 }
@@ -82,4 +85,10 @@ fn legal_lineup(row: Row, bowlers_per_team: Count) -> Count {
   }
 
   fail row.bad_cell("value", "a whole number from 1 to {bowlers_per_team}, the bowlers per team")
+}
+
+fn tiebreak(row: Row) -> Tiebreak {
+  key = heading_key(row.get("value") else "")
+  Tiebreak.all.first_where(each => heading_key(each.title) == key)
+    else fail row.bad_cell("value", Tiebreak.all.map(each => "\"{each.title}\"").join(" or "))
 }

@@ -60,3 +60,23 @@ test "a legal lineup or a target margin that's out of range is reported" {
   expect problem_with("legal lineup,2\ntarget margin,{each("-1", "301", "0.5", "")}")
     .starts_with("rules.csv, line 10: the value")
 }
+
+test "a tiebreak's value is matched as a rule's name is" {
+  expect read("{usual_rules_file}\ntiebreak,{each("pins", " PINS_")}") == usual_rules
+  value = each("scratch pins", "Scratch_Pins", "SCRATCHPINS", "scratch\u{a0}pins")
+  expect read("{usual_rules_file}\n{each("tiebreak", "Tie Break")},{value}")
+    == Rules { ..usual_rules, tiebreak: :scratch_pins }
+}
+
+test "any other tiebreak, even a blank one, is reported with the two that are allowed" {
+  value = each("high game", "scratch", "scratch-pins", "_", "")
+  expect problem_with("tiebreak,{value}")
+    == "rules.csv, line 9: the value column has \"{value}\", "
+      + `but needs "pins" or "scratch pins"`
+  expect problem_with("tiebreak") == problem_with("tiebreak,")
+}
+
+test "a league has only one tiebreak" {
+  expect problem_with("tiebreak,pins\ntie break,scratch pins")
+    == `rules.csv, line 10: the rule "tiebreak" is given twice`
+}
