@@ -153,3 +153,17 @@ test "the drawn leagues often have forfeits, targets and byes, and often have no
     expect 5 <= reports.count(report => report.contains(words))
   }
 }
+
+// The teams in the order of the standings, which come before the rest of the report.
+fn ranking(league: League) -> List<Text> {
+  words = league.report(league.latest_week()).words().map(word => Text(word))
+  words.filter(word => league.teams().has(word))[..league.teams().size]
+}
+
+test "scratch pins often change the order of a drawn league" {
+  terms = Terms { base: 200, percent: 9000, penalty: 10, game_points: 200, series_points: 100 }
+  var rng = random.new(1)
+  leagues = List.filled_by(300, _ => part_way(edit rng, whole_season(edit rng, terms)))
+  expect 10
+    <= leagues.count(league => ranking(league) != ranking(League { ..league, by_scratch: true }))
+}

@@ -109,7 +109,8 @@ fn run_single_spaced(arguments: Str) -> CommandResult {
 test "every week's whole report matches a plain model" (terms: Terms, seed: u64) with scenarios {
   var rng = random.new(seed)
   whole = drawn.whole_season(edit rng, terms)
-  leagues = [whole, drawn.part_way(edit rng, whole)]
+  by_pins = [whole, drawn.part_way(edit rng, whole)]
+  leagues = by_pins.flat_map(league => [league, League { ..league, by_scratch: true }])
   with_example(
     () => for league in leagues {
       write_league(league)

@@ -29,6 +29,7 @@ pub data League {
   games: Int,
   team_size: Int,
   forfeits: Forfeits? = none,
+  by_scratch: Bool = false,
   members: List<Member>,
   fixtures: List<Fixture>,
   cards: List<Card>,
@@ -76,6 +77,8 @@ pub fn League.files(self) -> List<(Text, Text)> {
   if @forfeits is some(given) {
     rules += "legal lineup,{given.legal_lineup}\ntarget margin,{given.margin}\n"
   }
+
+  if @by_scratch { rules += "tiebreak,scratch pins\n" }
 
   var roster = "team,bowler,starting average\n", matchups = "week,team,opponent\n"
   for member in @members {
@@ -172,6 +175,19 @@ fn League.points(self, week: Int, team: Str, opponent: Str) -> List<Int> {
   })
 }
 
+// What was bowled for a team up to that week. It never gets a pin from a game that it forfeited.
+fn League.scratch(self, through: Int, team: Str) -> Int {
+  var pins = 0
+  for card in @cards.filter(each => each.team == team and each.week <= through) {
+    totals = @totals(card.week, team, card.opponent)
+    for game, score in card.games {
+      if totals[game] is not none { pins += score else 0 }
+    }
+  }
+
+  pins
+}
+
 fn League.standings(self, through: Int) -> Text {
   teams = @teams()
   var won = List.filled(teams.size, 0), lost = copy won, pins = copy won
@@ -185,12 +201,15 @@ fn League.standings(self, through: Int) -> Text {
     }
   }
 
-  records = List.filled_by(teams.size, at => (won[at], pins[at]))
+  scratch = teams.map(team => if @by_scratch { @scratch(through, team) } else { 0 })
+  records = List.filled_by(teams.size, at => (won[at], scratch[at], pins[at]))
   var text = "STANDINGS Place Team Won Lost Pins "
+  if @by_scratch { text += "Scratch " }
   for place in 1..=teams.size {
     for at, team in teams {
       if records.count(other => other > records[at]) + 1 != place { continue }
       text += "{place} {team} {from_thousandths(won[at])} {from_thousandths(lost[at])} {pins[at]} "
+      if @by_scratch { text += "{scratch[at]} " }
     }
   }
 
@@ -274,9 +293,10 @@ pub fn League.report(self, week: Int) -> Text {
     ""
   }
 
+  tiebreak = if @by_scratch { "Tiebreak: scratch pins. " } else { "" }
   "{title} Handicap: {from_hundredths(@terms.percent)}% of {@terms.base}. "
     + "Absent (a): average less {@terms.penalty}. "
     + "Points: {from_hundredths(@terms.game_points)} a game, "
     + "{from_hundredths(@terms.series_points)} a series. "
-    + "{forfeits}{@standings(week)}{matches.join("")}{@averages(week)}"
+    + "{forfeits}{tiebreak}{@standings(week)}{matches.join("")}{@averages(week)}"
 }

@@ -76,7 +76,8 @@ fn read_rules(file: [u8]) -> League? {
   rows = (try read_table(file, ["rule", "value"])).rows
   var values = Cells()
   for row in rows { values[key(try row.get("rule"))] = try row.get("value") }
-  if rows.size != 7 and rows.size != 9 { return none }
+  other_rules = if values.has("tiebreak") { rows.size - 1 } else { rows.size }
+  if other_rules != 7 and other_rules != 9 { return none }
 
   terms = Terms {
     base: try number(values.get("base"), 0, 300),
@@ -89,14 +90,18 @@ fn read_rules(file: [u8]) -> League? {
   games = try number(values.get("gamespermatch"), 1)
   team_size = try number(values.get("bowlersperteam"), 1)
   var forfeits: Forfeits? = none
-  if rows.size == 9 {
+  if other_rules == 9 {
     forfeits = Forfeits {
       legal_lineup: try number(values.get("legallineup"), 1, team_size),
       margin: try number(values.get("targetmargin"), 0, 300),
     }
   }
 
-  League { terms, games, team_size, forfeits, members: [], fixtures: [], cards: [] }
+  tiebreak = key(values.get("tiebreak") else "pins")
+  if tiebreak != "pins" and tiebreak != "scratchpins" { return none }
+  by_scratch = tiebreak == "scratchpins"
+
+  League { terms, games, team_size, forfeits, by_scratch, members: [], fixtures: [], cards: [] }
 }
 
 fn read_roster(file: [u8]) -> List<Member>? {
