@@ -283,21 +283,27 @@ test "any one slip in a league's scores is reported" (terms: Terms, seed: u64) w
   )
 }
 
-table LeagueFile | path: Str        | text: Str    | byes_text: Str {
-  rules          | "l/rules.csv"    | rules_csv    | byes_rules
-  roster         | "l/roster.csv"   | roster_csv   | byes_roster
-  matchups       | "l/matchups.csv" | matchups_csv | byes_matchups
-  scores         | "l/scores.csv"   | scores_csv   | byes_scores
+table LeagueFile | path: Str        | text: Str    | byes_text: Str | ties_text: Str {
+  rules          | "l/rules.csv"    | rules_csv    | byes_rules     | ties_rules
+  roster         | "l/roster.csv"   | roster_csv   | byes_roster    | ties_roster
+  matchups       | "l/matchups.csv" | matchups_csv | byes_matchups  | ties_matchups
+  scores         | "l/scores.csv"   | scores_csv   | byes_scores    | ties_scores
 }
 
-fn LeagueFile.sample(self, has_byes: Bool) -> Str {
-  if has_byes { @byes_text } else { @text }
+type Sample = plain | byes | ties
+
+fn LeagueFile.text_in(self, sample: Sample) -> Str {
+  match sample {
+    :plain => @text
+    :byes => @byes_text
+    :ties => @ties_text
+  }
 }
 
 // Changes one byte of a file, or cuts the file short there. If the files still make a league, the
 // report has to be that league's.
-fn check_damaged(has_byes: Bool, file: LeagueFile, at: Size, new_byte: u8?) {
-  var files = LeagueFile.all.map(each => copy each.sample(has_byes).bytes)
+fn check_damaged(sample: Sample, file: LeagueFile, at: Size, new_byte: u8?) {
+  var files = LeagueFile.all.map(each => copy each.text_in(sample).bytes)
   edit damaged = files[Int(file)]
   if new_byte is some(byte) { damaged[at] = byte } else { damaged.truncate(at) }
   for each_file in LeagueFile.all { write_file(each_file.path, files[Int(each_file)]) }
@@ -317,8 +323,8 @@ test "a damaged file gets the right report or a message, and never a crash" (
   new_byte: u8?,
 ) with scenarios {
   with_example(
-    () => for has_byes in [false, true] {
-      check_damaged(has_byes, file, Int(position) % file.sample(has_byes).size, new_byte)
+    () => for sample in Sample.all {
+      check_damaged(sample, file, Int(position) % file.text_in(sample).size, new_byte)
     }
   )
 }
@@ -326,10 +332,10 @@ test "a damaged file gets the right report or a message, and never a crash" (
 // Few random bytes leave a league that can be read, but these often do.
 test "a likely typo at any place gets the right report or a message" with scenarios {
   set_time_limit(120s)
-  (has_byes, file) = (each(false, true), each(LeagueFile.all))
+  (sample, file) = (each(Sample.all), each(LeagueFile.all))
   typo: u8? = each(none, '0', '1', '2', 'a', ' ', ',', '\n')
   with_example(
-    () => for at in 0..file.sample(has_byes).size { check_damaged(has_byes, file, at, typo) }
+    () => for at in 0..file.text_in(sample).size { check_damaged(sample, file, at, typo) }
   )
 }
 

@@ -51,3 +51,31 @@ found=$(awk -v stake=$((weeks * 7)) '
   END { print teams, points, byes }' out)
 expected="$teams $(((teams / 2 + 1) * weeks * 7)) 2"
 [ "$found" = "$expected" ] || { echo "with byes, expected $expected, but got $found"; exit 1; }
+
+# The same league again, with its ties broken on scratch pins.
+mv out by_pins
+echo 'tiebreak,scratch pins' >> rules.csv
+"$PROGRAM" . > out
+
+# No team's points or pins have changed, and nor has anything below the standings.
+unranked() {
+  awk '/^[0-9]+ +T/ { print $2, $3, $4, $5 }' "$1" | sort
+  sed -n '/^Unearned points:/,$p' "$1"
+}
+unranked by_pins > before
+unranked out | diff before -
+
+# Each team has the pins of the games that it didn't forfeit, and the teams are in order.
+awk -F, '
+  NR > 1 {
+    for (g = 4; g <= 6; g++) {
+      game = $2 "," $1 "," g
+      if ($g == "A") forfeited[game] = 1; else pins[game] += $g
+    }
+  }
+  END {
+    for (game in pins) if (!(game in forfeited)) { split(game, of); scratch[of[1]] += pins[game] }
+    for (team in scratch) print team, scratch[team]
+  }' scores.csv | sort > scratch
+awk '/^[0-9]+ +T/ { print $2, $6 }' out | sort | diff scratch -
+awk '/^[0-9]+ +T/ { print $3, $6, $5 }' out | LC_ALL=C sort -c -k1,1nr -k2,2nr -k3,3nr
