@@ -248,6 +248,9 @@ fn outcome(rules: Rules, team: [Entry], opponent: [Entry]) -> Outcome {
   claim is_right(result, rules, team, opponent)
   claim adds_up(result, rules, team, opponent)
 
+  // A team is never credited with more scratch pins than the pins that counted for it.
+  claim 0 <= result.scratch_pins <= result.pins()
+
   target = game_target(rules, team)
   var games = List<Contest>(), scratch_pins = 0
   var series: Int? = none, opponent_series: Int? = none
@@ -311,6 +314,16 @@ pub proof fn forfeited_games_count_for_nothing(
   claim points_of(rules, team, opponent) == points_of(rules, rescored, opponent)
   claim series_of(rules, team, rules.games_per_match)
     == series_of(rules, rescored, rules.games_per_match)
+
+  // The same goes for its scratch pins, if the other games were bowled alike.
+  spec is_bowled_alike = every game in 0..rules.games_per_match {
+    forfeits(rules, team, game) or knocked_down(team, game) == knocked_down(rescored, game)
+  }
+
+  claim if is_bowled_alike {
+    scratch_of(rules, team, rules.games_per_match)
+      == scratch_of(rules, rescored, rules.games_per_match)
+  }
 }
 
 // A team that never turned up gets nothing, and nor does a bye's opponent, which has no bowlers.
@@ -322,4 +335,20 @@ pub proof fn staying_home_earns_nothing(rules: Rules, team: [Entry], opponent: [
 
   claim points_of(rules, team, opponent) == 0
   claim series_of(rules, team, rules.games_per_match) == 0
+  claim scratch_of(rules, team, rules.games_per_match) == 0
+}
+
+// A match gives the same points and pins under any tiebreak.
+pub proof fn the_tiebreak_decides_no_match(
+  rules: Rules,
+  other: Rules,
+  team: [Entry],
+  opponent: [Entry],
+) {
+  require other == Rules { ..rules, tiebreak: other.tiebreak }
+
+  claim points_of(rules, team, opponent) == points_of(other, team, opponent)
+  claim unearned_of(rules, team, opponent) == unearned_of(other, team, opponent)
+  claim series_of(rules, team, rules.games_per_match)
+    == series_of(other, team, other.games_per_match)
 }

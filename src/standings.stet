@@ -1,5 +1,5 @@
 // Adds up each team's points, and ranks the teams.
-import ./league_rules { Points, Tiebreak }
+import ./league_rules { Points, Rules, Score, Tiebreak }
 import ./scoring { Outcome, at_stake, points_of, scratch_of, series_of, unearned_of }
 import ./season { Lineup, Match, Season, entries_in }
 
@@ -41,7 +41,10 @@ fn rank(team_count: Size, results: [Standing], tiebreak: Tiebreak) -> List<Stand
   }
 
   claim result.sum(row => row.won.units) == results.sum(each => each.won.units)
-  claim every at in 1..result.size { not result[at].is_ahead_of(result[at - 1], tiebreak) }
+  claim every at, below in result {
+    every earlier in 0..at { not below.is_ahead_of(result[earlier], tiebreak) }
+  }
+
   claim every at in 1..result.size { result[at].won <= result[at - 1].won }
 
   var rows = List.filled_by(team_count, team => Standing { team })
@@ -157,6 +160,14 @@ spec fn unearned_in(season: Season, matches: [Match], week: Int) -> Int {
   })
 }
 
+spec fn are_in_order(above: Standing, below: Standing, tiebreak: Tiebreak) -> Bool {
+  match tiebreak {
+    :pins => (below.won.units, below.pins) <= (above.won.units, above.pins)
+    :scratch_pins => (below.won.units, below.scratch_pins, below.pins)
+      <= (above.won.units, above.scratch_pins, above.pins)
+  }
+}
+
 pub fn standings_after(season: Season, week: Int) -> Standings {
   claim result.rows.size == season.teams.size
   claim every team in 0..season.teams.size { result.rows.count(row => row.team == team) == 1 }
@@ -177,12 +188,9 @@ pub fn standings_after(season: Season, week: Int) -> Standings {
     == season.matches.sum(played => if played.week <= week { at_stake(season.rules) } else { 0 })
 
   // No team is below one with fewer points, or with the same points and a worse tiebreak.
-  claim every at in 1..result.rows.size {
-    (above, below) = (result.rows[at - 1], result.rows[at])
-    match season.rules.tiebreak {
-      :pins => (below.won.units, below.pins) <= (above.won.units, above.pins)
-      :scratch_pins => (below.won.units, below.scratch_pins, below.pins)
-        <= (above.won.units, above.scratch_pins, above.pins)
+  claim every at, below in result.rows {
+    every earlier in 0..at {
+      are_in_order(result.rows[earlier], below, season.rules.tiebreak)
     }
   }
 
@@ -229,4 +237,83 @@ pub fn standings_after(season: Season, week: Int) -> Standings {
   }
 
   Standings { rows: rank(season.teams.size, results, season.rules.tiebreak), unearned }
+}
+
+// Of two teams that are level on points, the one with more scratch pins is listed first, and has
+// the better place.
+pub proof fn more_scratch_pins_place_higher(season: Season, week: Int, one: Size, other: Size) {
+  require season.rules.tiebreak is :scratch_pins
+  require one < season.teams.size, other < season.teams.size
+
+  claim if standings_after(season, week) returns standings {
+    rows = standings.rows
+    if rows[one].won == rows[other].won and rows[one].scratch_pins > rows[other].scratch_pins {
+      one < other
+        and rows[one].place_in(rows, :scratch_pins) < rows[other].place_in(rows, :scratch_pins)
+    }
+  }
+}
+
+// Two seasons that differ only in their tiebreaks have the same points, averages and handicaps.
+pub proof fn the_tiebreak_changes_only_the_order(one: Season, other: Season, week: Int) {
+  require other.rules == Rules { ..one.rules, tiebreak: other.rules.tiebreak }
+  require one.matches == other.matches, one.bowlers.size == other.bowlers.size
+  require every at, member in one.bowlers {
+    member.starting_average == other.bowlers[at].starting_average
+  }
+
+  claim every at, member in one.bowlers {
+    member.average_after(week) == other.bowlers[at].average_after(week)
+  }
+
+  claim every average: Score { one.rules.handicap(average) == other.rules.handicap(average) }
+  claim if standings_after(one, week) returns first
+      and standings_after(other, week) returns second {
+    first.unearned == second.unearned and every row in first.rows {
+      every same in second.rows {
+        if same.team == row.team {
+          same.won == row.won and same.lost == row.lost and same.pins == row.pins
+        }
+      }
+    }
+  }
+
+  prove every played in one.matches {
+    entries_in(one.bowlers, played.week, played.home)
+        == entries_in(other.bowlers, played.week, played.home)
+      and entries_in(one.bowlers, played.week, played.away)
+        == entries_in(other.bowlers, played.week, played.away)
+  }
+
+  prove every played in one.matches {
+    points_taken(one, played.week, played.home, played.away)
+        == points_taken(other, played.week, played.home, played.away)
+      and points_taken(one, played.week, played.away, played.home)
+        == points_taken(other, played.week, played.away, played.home)
+      and pins_scored(one, played.week, played.home) == pins_scored(other, played.week, played.home)
+      and pins_scored(one, played.week, played.away) == pins_scored(other, played.week, played.away)
+      and unearned_of(
+        one.rules,
+        entries_in(one.bowlers, played.week, played.home),
+        entries_in(one.bowlers, played.week, played.away),
+      )
+        == unearned_of(
+          other.rules,
+          entries_in(other.bowlers, played.week, played.home),
+          entries_in(other.bowlers, played.week, played.away),
+        )
+  } by {
+    scoring.the_tiebreak_decides_no_match(
+      one.rules,
+      other.rules,
+      entries_in(one.bowlers, played.week, played.home),
+      entries_in(one.bowlers, played.week, played.away),
+    )
+    scoring.the_tiebreak_decides_no_match(
+      one.rules,
+      other.rules,
+      entries_in(one.bowlers, played.week, played.away),
+      entries_in(one.bowlers, played.week, played.home),
+    )
+  }
 }
