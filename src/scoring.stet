@@ -338,7 +338,14 @@ pub proof fn staying_home_earns_nothing(rules: Rules, team: [Entry], opponent: [
   claim scratch_of(rules, team, rules.games_per_match) == 0
 }
 
-// A match gives the same points and pins under any tiebreak.
+// A team's match comes to the same points and pins under both sets of rules.
+pub spec fn score_alike(rules: Rules, other: Rules, team: [Entry], opponent: [Entry]) -> Bool {
+  points_of(rules, team, opponent) == points_of(other, team, opponent)
+    and unearned_of(rules, team, opponent) == unearned_of(other, team, opponent)
+    and series_of(rules, team, rules.games_per_match)
+      == series_of(other, team, other.games_per_match)
+}
+
 pub proof fn the_tiebreak_decides_no_match(
   rules: Rules,
   other: Rules,
@@ -346,9 +353,5 @@ pub proof fn the_tiebreak_decides_no_match(
   opponent: [Entry],
 ) {
   require other == Rules { ..rules, tiebreak: other.tiebreak }
-
-  claim points_of(rules, team, opponent) == points_of(other, team, opponent)
-  claim unearned_of(rules, team, opponent) == unearned_of(other, team, opponent)
-  claim series_of(rules, team, rules.games_per_match)
-    == series_of(other, team, other.games_per_match)
+  claim score_alike(rules, other, team, opponent), score_alike(rules, other, opponent, team)
 }

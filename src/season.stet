@@ -237,6 +237,7 @@ pub proof fn only_earlier_weeks_matter(one: Season, other: Season, played: Match
   prove every at, member in one.bowlers {
     average_in(member, played.week - 1) == average_in(other.bowlers[at], played.week - 1)
   } by {
+    // The first season's later matches add nothing to that average.
     later_matches_add_nothing(at, one.matches, played.week)
 
     // The same goes for the other season.

@@ -286,34 +286,16 @@ pub proof fn the_tiebreak_changes_only_the_order(one: Season, other: Season, wee
   }
 
   prove every played in one.matches {
-    points_taken(one, played.week, played.home, played.away)
-        == points_taken(other, played.week, played.home, played.away)
-      and points_taken(one, played.week, played.away, played.home)
-        == points_taken(other, played.week, played.away, played.home)
-      and pins_scored(one, played.week, played.home) == pins_scored(other, played.week, played.home)
-      and pins_scored(one, played.week, played.away) == pins_scored(other, played.week, played.away)
-      and unearned_of(
-        one.rules,
-        entries_in(one.bowlers, played.week, played.home),
-        entries_in(one.bowlers, played.week, played.away),
-      )
-        == unearned_of(
-          other.rules,
-          entries_in(other.bowlers, played.week, played.home),
-          entries_in(other.bowlers, played.week, played.away),
-        )
+    home = entries_in(one.bowlers, played.week, played.home)
+    away = entries_in(one.bowlers, played.week, played.away)
+    scoring.score_alike(one.rules, other.rules, home, away)
+      and scoring.score_alike(one.rules, other.rules, away, home)
   } by {
     scoring.the_tiebreak_decides_no_match(
       one.rules,
       other.rules,
       entries_in(one.bowlers, played.week, played.home),
       entries_in(one.bowlers, played.week, played.away),
-    )
-    scoring.the_tiebreak_decides_no_match(
-      one.rules,
-      other.rules,
-      entries_in(one.bowlers, played.week, played.away),
-      entries_in(one.bowlers, played.week, played.home),
     )
   }
 }
