@@ -6,7 +6,7 @@ Works out a bowling league's averages, handicaps, match points and standings fro
     out/league example            # the report for the latest week that has scores
     out/league example --week 1   # an earlier week's report
 
-The report has the standings, each of the week's matches game by game, and everyone's average and handicap for the next week ([a sample](test/example.out)). Teams are ranked by points won, and then by total pins with handicap. Teams that are level on both share a place.
+The report has the standings, each of the week's matches game by game, and everyone's average and handicap for the next week ([a sample](test/example.out)). Teams are ranked by points won, and then by total pins with handicap. Teams that are level on both share a place. A league can also [break ties on scratch pins](#scratch-pins).
 
 It exits with 1 for a mistake in the files, and says where that is. It exits with 2 for a wrong option or a file that can't be read, and with 3 if the report can't be written.
 
@@ -28,8 +28,9 @@ Copy [example/](example) and edit it in a spreadsheet (save as CSV UTF-8) or a t
 | games per match, bowlers per team | Each team needs exactly this many rows in a match, counting absentees. | 1 or more |
 | legal lineup | A team forfeits each game in which fewer of its bowlers than this have a score. | 1 to the bowlers per team |
 | target margin | A target counts each bowler's average less this. | 0 to 300 |
+| tiebreak | What first separates teams that are level on points. Left out, it's `pins`. | `pins` or `scratch pins` |
 
-The percentage and the points may have two decimal places. A league gives both of the last two rules, or neither.
+The percentage and the points may have two decimal places. A league gives both a legal lineup and a target margin, or neither.
 
 - **A substitute** is on the roster, and their scores name the team that they bowled for, in place of the missing bowler's row.
 - **An empty place on a team** can be a made-up bowler, such as "Vacant", who is always absent. Two empty places in one match need two names, even on opposite teams.
@@ -44,6 +45,11 @@ These are only for a league that has a legal lineup and a target margin, such as
 - **A bye** is a matchup with `BYE` as its team or its opponent, so no team can have that name. Enter the team's scores as usual, and it bowls against targets. A team may have one bye a week. If it has a match too, put `BYE` in the `opponent` column of the bye's rows.
 - **Unearned points** are those that nobody won, and the season's are shown under the standings. A team's Lost is all that it had at stake, less what it won.
 
+## Scratch pins
+With `tiebreak,scratch pins` in rules.csv, teams are ranked by points won, then by scratch pins, and then by Pins. They share a place only if they're level on all three. The report names the tiebreak, and the standings get a `Scratch` column.
+
+A team's scratch pins are those that were bowled for it in its matches and byes so far, with no handicap. A substitute's go to the team that they bowled for. An `A` adds nothing, and nor does a game that the team forfeited.
+
 ## What's proved, and what's only tested
 The proofs start from the rows once they've been read, and end at the numbers before they're laid out. They cover any league, in runs that don't crash. A bye counts as a match here, with rows for just one team.
 - **Old matches stay as they were.** If rows are added anywhere in accepted scores, and those are still accepted, each old match has the same lineups, totals, forfeits, targets and points. This supposes that the rules, the roster and the matchups are unchanged.
@@ -51,14 +57,16 @@ The proofs start from the rows once they've been read, and end at the numbers be
 - **An average** is the bowler's pins over their games in the season's matches of earlier weeks, with the fraction dropped, or their starting average if there are none. Absences enter no average.
 - **A handicap** is the percentage of that average's shortfall, with the fraction dropped. A lower average never gets a smaller one.
 - **A team's total** is its scores, absentee scores and handicaps. If neither team forfeits a game or a series, the higher total takes its points, and a tie halves them.
-- **Forfeits and targets** follow the rules above. A team never gets a point or a pin from a game that it forfeited, and under those rules a team that's all absent gets nothing.
+- **Forfeits and targets** follow the rules above. A team never gets a point, a pin or a scratch pin from a game that it forfeited, and under those rules a team that's all absent gets nothing.
 - **Unearned points** are just those of the games and series that both teams forfeited, or in which a target was missed. A league without the two rules has none.
-- **The standings** list every team once, with the points won, points lost and pins of all its matches up to that week, and never below a team with fewer points, or the same points and fewer pins. The points won and the unearned points add up to all that those matches had at stake.
+- **The standings** list every team once, with the points won, points lost, pins and scratch pins of all its matches up to that week. A team is never below one with fewer points, or with the same points and a worse tiebreak: fewer pins, or under `scratch pins`, fewer scratch pins and then fewer pins. The points won and the unearned points add up to all that those matches had at stake.
+- **Scratch pins** are just what a team's lineup bowled in the games that it didn't forfeit, and never exceed its pins in a match. Under `scratch pins`, of two teams that are level on points, the one with more is listed first and has the better place number.
+- **The tiebreak** changes no team's points or pins, and no average or handicap, given the same matches and starting averages.
 - **The report** is made from all the accepted matches, with the rules, starting averages and matchups that were read. A matchup is never given the result of another week or other teams.
 
 These are only tested:
 - **Reading the files:** the CSV, the headings, the rules, looking up names, recognizing `BYE`, and telling which opponent a row is for. So is refusing a cell that's blank or can't be read, and a row that fits no matchup. Each run checks that a game is from 0 to 300.
 - **A growing league:** that old matches also stay as they were when bowlers, teams or later weeks' matchups are added.
-- **Printing:** choosing the week, finding each matchup's result, putting each number beside the right name, the place numbers, each bowler's series, the team's handicap row, the `F` and `-` marks, the layout, the messages and the exit codes.
+- **Printing:** choosing the week, finding each matchup's result, putting each number beside the right name, the rest of the place numbering, the order of teams that share a place, each bowler's series, the team's handicap row, the `F` and `-` marks, the layout, the messages and the exit codes.
 
-The tests run the whole command against a plain model, on drawn leagues that have substitutes, forfeits, byes, teams with no match or several in a week, partly scored weeks and decimals. They also enter those leagues' scores in batches, make slips in them, and add columns of the secretary's own. With a byte of either example's files damaged, the command has to refuse just what a plain reader does, and otherwise print the model's report. A typo that leaves a possible score can't be noticed.
+The tests run the whole command against a plain model, under both tiebreaks, on drawn leagues that have substitutes, forfeits, byes, teams with no match or several in a week, partly scored weeks and decimals. They also enter those leagues' scores in batches, make slips in them, and add columns of the secretary's own. With a byte damaged in the files of either example, or of a league that uses scratch pins, the command has to refuse just what a plain reader does, and otherwise print the model's report. A typo that leaves a possible score can't be noticed.
