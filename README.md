@@ -51,22 +51,23 @@ With `tiebreak,scratch pins` in rules.csv, teams are ranked by points won, then 
 A team's scratch pins are those that were bowled for it in its matches and byes so far, with no handicap. A substitute's go to the team that they bowled for. An `A` adds nothing, and nor does a game that the team forfeited.
 
 ## What's proved, and what's only tested
-The proofs start from the rows once they've been read, and end at the numbers before they're laid out. They cover any league, in runs that don't crash. A bye counts as a match here, with rows for just one team.
-- **Old matches stay as they were.** If rows are added anywhere in accepted scores, and those are still accepted, each old match has the same lineups, totals, forfeits, targets and points. This supposes that the rules, the roster and the matchups are unchanged.
-- **Rows that have been read are refused just when** a bowler is in a match twice, a match that has any rows has too few or too many for either team, or a match has none though a later week does. Otherwise every row counts in its own match, which has no other rows and is listed only once.
+The calculations below are proved for any league, in runs that don't crash. Reading the files and printing the results are only tested. A bye counts as a match here, with rows for just one team.
+- **Old matches stay as they were.** If rows are added anywhere in scores.csv, and it's accepted both before and after, each old match has the same lineups, totals, forfeits, targets and points. This supposes that the rules, the roster and the matchups are unchanged.
+- **Missing or repeated rows are refused:** a bowler who's in a match twice, a team with too few or too many rows in a match that has any, or a match with no scores though a later week has some. Otherwise the rows that were read are accepted, and each counts once, in its own match.
 - **An average** is the bowler's pins over their games in the season's matches of earlier weeks, with the fraction dropped, or their starting average if there are none. Absences enter no average.
 - **A handicap** is the percentage of that average's shortfall, with the fraction dropped. A lower average never gets a smaller one.
 - **A team's total** is its scores, absentee scores and handicaps. If neither team forfeits a game or a series, the higher total takes its points, and a tie halves them.
-- **Forfeits and targets** follow the rules above. A team never gets a point, a pin or a scratch pin from a game that it forfeited, and under those rules a team that's all absent gets nothing.
-- **Unearned points** are just those of the games and series that both teams forfeited, or in which a target was missed. A league without the two rules has none.
-- **The standings** list every team once, with the points won, points lost, pins and scratch pins of all its matches up to that week. A team is never below one with fewer points, or with the same points and a worse tiebreak: fewer pins, or under `scratch pins`, fewer scratch pins and then fewer pins. The points won and the unearned points add up to all that those matches had at stake.
-- **Scratch pins** are just what a team's lineup bowled in the games that it didn't forfeit, and never exceed its pins in a match. Under `scratch pins`, of two teams that are level on points, the one with more is listed first and has the better place number.
+- **Forfeits and targets** follow the rules above. A team never gets a point, a pin or a scratch pin from a game that it forfeited, and in a league with forfeits, a team that's all absent gets nothing.
+- **Unearned points** are just those of the games and series that both teams forfeited, or in which a target was missed. A league without a legal lineup and a target margin has none.
+- **The standings** list every team once, with the points won, points lost, pins and scratch pins of all its matches up to the chosen week. They're in order of points won and then pins, highest first. Under `scratch pins`, the order is by points won, then scratch pins, and then pins. The points won and the unearned points add up to all that those matches had at stake.
+- **Scratch pins** are just what a team's lineup bowled in the games that it didn't forfeit, and never exceed its pins in a match. Under `scratch pins`, of two teams that are level on points, the one with more is listed first. Numbering the places by that tiebreak gives it the better place too.
 - **The tiebreak** changes no team's points or pins, and no average or handicap, given the same matches and starting averages.
-- **The report** is made from all the accepted matches, with the rules, starting averages and matchups that were read. A matchup is never given the result of another week or other teams.
+- **The code that prints the report** is given all the accepted matches, with the rules, starting averages and matchups that were read. A matchup is never given the result of another week or other teams.
 
 These are only tested:
 - **Reading the files:** the CSV, the headings, the rules, looking up names, recognizing `BYE`, and telling which opponent a row is for. So is refusing a cell that's blank or can't be read, and a row that fits no matchup. Each run checks that a game is from 0 to 300.
 - **A growing league:** that old matches also stay as they were when bowlers, teams or later weeks' matchups are added.
-- **Printing:** choosing the week, finding each matchup's result, putting each number beside the right name, the rest of the place numbering, the order of teams that share a place, each bowler's series, the team's handicap row, the `F` and `-` marks, the layout, the messages and the exit codes.
+- **The Place column:** that the report numbers the places by the league's own tiebreak, the exact numbers, which teams share a place, and the order of those that do.
+- **Printing:** choosing the week and showing that week's standings and averages, finding each matchup's result, putting each number beside the right name, each bowler's series, the team's handicap row, the `F` and `-` marks, the layout, the messages and the exit codes.
 
 The tests run the whole command against a plain model, under both tiebreaks, on drawn leagues that have substitutes, forfeits, byes, teams with no match or several in a week, partly scored weeks and decimals. They also enter those leagues' scores in batches, make slips in them, and add columns of the secretary's own. With a byte damaged in the files of either example, or of a league that uses scratch pins, the command has to refuse just what a plain reader does, and otherwise print the model's report. A typo that leaves a possible score can't be noticed.
