@@ -1284,3 +1284,37 @@ test "what's bowled in a forfeited game can't break a tie" with scenarios {
     expect text.contains("Owls   Ann         2   400  200    0\n")
   })
 }
+
+// The slip is refused, whichever week is asked for.
+fn expect_slip(message: Str) {
+  for arguments in ["l", "l --week 1", "l --week 99"] {
+    expect run_command(arguments) == CommandResult { exit_code: 1, stderr: "league: {message}\n" }
+  }
+}
+
+fn zeros_message(line: Int, team: Str, week: Int, kind: Str) -> Text {
+  "scores.csv, line {line}: every score for {team} in this {kind} of week {week} is 0. "
+    + "Enter A for an absence, or leave out a match that isn't bowled yet"
+}
+
+test "zeros that hold a place for next week's match are refused" with scenarios {
+  with_example(() => {
+    write_file(
+      "l/scores.csv",
+      scores_csv + """
+        3,Alley Cats,Ann Lee,0,0,0
+        3,Alley Cats,Raj Patel,0,0,0
+        3,Spare Parts,Dee Walsh,0,0,0
+        3,Spare Parts,Ken Ito,0,0,0
+        """,
+    )
+    expect_slip(zeros_message(18, "Alley Cats", 3, "match"))
+  })
+}
+
+test "a bye whose only score is a 0 is refused" with scenarios {
+  with_byes(() => {
+    write_file("l/scores.csv", byes_scores + "3,Foxes,Cal,0,A,A\n3,Foxes,Dan,A,A,A\n")
+    expect_slip(zeros_message(14, "Foxes", 3, "bye"))
+  })
+}
