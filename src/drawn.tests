@@ -91,7 +91,26 @@ pub fn whole_season(edit rng: Rng, terms: Terms) -> League {
   league.cards =
     league.fixtures.flat_map(fixture => draw_cards(edit rng, league, fixture, is_close))
   rng.shuffle(edit league.cards)
+
+  // Chance can give a slip, which a single pin mends.
+  for at in 0..league.cards.size {
+    if league.holds_a_place(league.cards[at]) { league.cards[at].games[0] = 1 }
+  }
+
   league
+}
+
+// Returns the league with one team's games in one match redrawn as absences, zeros and single pins.
+pub fn with_low_scores(edit rng: Rng, league: League) -> League {
+  Card { week, team, opponent, .. } = league.cards[rng.below(league.cards.size)]
+  choices: List<Int?> = [none, none, 0, 0, 0, 1]
+  var changed = copy league
+  for edit card in changed.cards {
+    if (card.week, card.team, card.opponent) != (week, team, opponent) { continue }
+    for edit game in card.games { game = choices[rng.below(choices.size)] }
+  }
+
+  changed
 }
 
 // Returns the league with the scores of just these matches.

@@ -1318,3 +1318,27 @@ test "a bye whose only score is a 0 is refused" with scenarios {
     expect_slip(zeros_message(14, "Foxes", 3, "bye"))
   })
 }
+
+// The league is refused for the model's first slip, or else gets the model's report.
+fn expect_slip_or_report(league: League) {
+  write_league(league)
+  if league.cards.find_where(card => league.holds_a_place(card)) is some(at) {
+    card = league.cards[at]
+    kind = if card.opponent == "BYE" { "bye" } else { "match" }
+    expect_slip(zeros_message(at + 2, card.team, card.week, kind))
+  } else {
+    expect run_single_spaced("l") == CommandResult { stdout: league.report(league.latest_week()) }
+  }
+}
+
+test "a 0 counts if its team knocked down a pin in that match" (terms: Terms, seed: u64)
+    with scenarios {
+  var rng = random.new(seed)
+  league = drawn.whole_season(edit rng, terms)
+  if league.cards.is_empty() { return }
+  with_example(
+    () => for _ in 0..3 {
+      expect_slip_or_report(drawn.with_low_scores(edit rng, league))
+    }
+  )
+}

@@ -35,6 +35,8 @@ pub data League {
   cards: List<Card>,
 }
 
+pub fn Card.scores(self) -> List<Int> { @games.filter_map(game => game) }
+
 pub fn Fixture.has(self, card: Card) -> Bool {
   card.week == @week and [(@home, @away), (@away, @home)].has((card.team, card.opponent))
 }
@@ -58,6 +60,12 @@ pub fn League.latest_week(self) -> Int { @cards.map(card => card.week).max() els
 
 pub fn League.has_gap(self) -> Bool {
   @fixtures.any(each => not @is_bowled(each) and @cards.any(card => card.week > each.week))
+}
+
+// The card has a score, and every score of its team in that match is 0.
+pub fn League.holds_a_place(self, card: Card) -> Bool {
+  scores = @lineup(card.week, card.team, card.opponent).flat_map(each => each.scores())
+  not card.scores().is_empty() and scores.sum() == 0
 }
 
 fn from_thousandths(number: Int) -> Text {

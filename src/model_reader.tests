@@ -186,6 +186,8 @@ pub fn read(rules: [u8], roster: [u8], matchups: [u8], scores: [u8]) -> League? 
 
   for row in sheet.rows { league.cards.push(try read_card(row, league)) }
 
-  is_sound = league.fixtures.all(fixture => is_in_order(league, fixture)) and not league.has_gap()
+  is_sound = league.fixtures.all(fixture => is_in_order(league, fixture))
+    and not league.has_gap()
+    and not league.cards.any(card => league.holds_a_place(card))
   if is_sound { league } else { none }
 }

@@ -5,7 +5,8 @@ import ./league_rules { Rules }
 import ./matchups_file { Matchup }
 import ./roster_file { Roster }
 import ./score_rows { Mistake, ScoreRow, are_matches_of, is_acceptable, is_scheduled }
-import ./season { Line, Match }
+import ./score_slips { is_placeholder }
+import ./season { Line, Match, away_lines }
 import ./sheet { Problem, Row, Sheet }
 
 pub const name = "scores.csv"
@@ -13,14 +14,27 @@ pub const name = "scores.csv"
 // By week and team. An opponent of none is a bye.
 type Schedule { opponents: Map<(Week, Size), List<Size?>> = Map() }
 
+spec fn bowled_or_stayed_home(lines: [Line]) -> Bool {
+  lines.any(line => line.games.any(game => game is :bowled(pins) and pins > 0))
+    or lines.all(line => line.games.all(game => game is :absent))
+}
+
 // Returns the matches that have been bowled, in the order of `matchups`.
 pub fn read(text: Str, rules: Rules, roster: Roster, matchups: [Matchup]) -> List<Match> {
   claim if succeeds { read_rows(text, rules, roster, matchups) succeeds }
   claim if read_rows(text, rules, roster, matchups) returns rows {
-    if is_acceptable(rows, rules, matchups) {
+    if is_acceptable(rows, rules, matchups)
+        and every row in rows { not is_placeholder(row, rows) } {
       succeeds and are_matches_of(result, rows, matchups)
     } else {
       fails
+    }
+  }
+
+  // No team is scored as having bowled a match in which it didn't knock down a pin.
+  claim if succeeds {
+    every played in result {
+      bowled_or_stayed_home(played.home.lines) and bowled_or_stayed_home(away_lines(played))
     }
   }
 
