@@ -37,6 +37,11 @@ The percentage and the points may have two decimal places. A league gives both a
 - **A postponed match** has to be moved, in matchups.csv, to the week in which it's bowled. If a team then has two matches in that week, add an `opponent` column to scores.csv, and fill it in for that team's rows.
 - **A correction** to an old week, a starting average or a rule can change old results, since the whole season is worked out afresh on each run. So can a match that's added to an old week in both matchups.csv and scores.csv.
 
+## Slips that are refused
+Each of these exits with 1 and prints no report, whichever week is asked for.
+
+- **Zeros that hold a place.** A team's rows in a match or a bye are refused if they have at least one score, and every score is 0. An `A` isn't a score. Enter `A` for an absence, and leave out a match that isn't bowled yet. Any other 0 counts.
+
 ## Byes and forfeits
 These are only for a league that has a legal lineup and a target margin, such as [example-byes/](example-byes).
 
@@ -53,7 +58,9 @@ A team's scratch pins are those that were bowled for it in its matches and byes 
 ## What's proved, and what's only tested
 The calculations below are proved for any league, in runs that don't crash. Reading the files and printing the results are only tested. A bye counts as a match here, with rows for just one team.
 - **Old matches stay as they were.** If rows are added anywhere in scores.csv, and it's accepted both before and after, each old match has the same lineups, totals, forfeits, targets and points. This supposes that the rules, the roster and the matchups are unchanged.
-- **Missing or repeated rows are refused:** a bowler who's in a match twice, a team with too few or too many rows in a match that has any, or a match with no scores though a later week has some. Otherwise the rows that were read are accepted, and each counts once, in its own match.
+- **Missing or repeated rows are refused:** a bowler who's in a match twice, a team with too few or too many rows in a match that has any, or a match with no scores though a later week has some.
+- **Zeros that hold a place are refused,** so no team is scored as having bowled a match in which it didn't knock down a pin.
+- **Otherwise the rows that were read are accepted,** and each counts once, in its own match.
 - **An average** is the bowler's pins over their games in the season's matches of earlier weeks, with the fraction dropped, or their starting average if there are none. Absences enter no average.
 - **A handicap** is the percentage of that average's shortfall, with the fraction dropped. A lower average never gets a smaller one.
 - **A team's total** is its scores, absentee scores and handicaps. If neither team forfeits a game or a series, the higher total takes its points, and a tie halves them.

@@ -13,7 +13,7 @@ pub data ScoreRow { line_number: Int, week: Week, team: Size, opponent: Size?, l
 pub type Mistake = repeated(ScoreRow) | wrong_size(Matchup, Lineup) | gap(Matchup, latest_week: Int)
 
 // The spec's terms, for claims.
-spec fn lines_of(rows: [ScoreRow], week: Int, team: Size?, opponent: Size?) -> [Line] {
+pub spec fn lines_of(rows: [ScoreRow], week: Int, team: Size?, opponent: Size?) -> [Line] {
   rows
     .filter(row => row.week == week and row.team == team and row.opponent == opponent)
     .map(row => row.line)

@@ -1,5 +1,7 @@
 // Finds rows of the scores that fit their matches, but can't be what happened at the lanes.
-import ./score_rows { ScoreRow }
+import ./bowler { Week }
+import ./score_rows { ScoreRow, lines_of }
+import ./season { Line }
 
 // The spec's terms, for claims.
 spec fn are_teammates(one: ScoreRow, other: ScoreRow) -> Bool {
@@ -13,4 +15,61 @@ pub spec fn is_placeholder(row: ScoreRow, rows: [ScoreRow]) -> Bool {
       every game in other.line.games { game is :absent | :bowled(0) }
     }
   }
+}
+
+pub spec fn bowled_or_stayed_home(lines: [Line]) -> Bool {
+  (any line in lines {
+    any game in line.games { game is :bowled(pins) and pins > 0 }
+  })
+    or every line in lines {
+      every game in line.games { game is :absent }
+    }
+}
+
+pub proof fn no_lineup_is_all_zeros(rows: [ScoreRow], week: Int, team: Size?, opponent: Size?) {
+  require every row in rows { not is_placeholder(row, rows) }
+  claim bowled_or_stayed_home(lines_of(rows, week, team, opponent))
+
+  spec lines = lines_of(rows, week, team, opponent)
+  prove every row in rows {
+    if row.week == week and row.team == team and row.opponent == opponent { lines.has(row.line) }
+  }
+
+  prove every line in lines {
+    any row in rows {
+      row.week == week and row.team == team and row.opponent == opponent and row.line == line
+    }
+  }
+}
+
+fn has_score(row: ScoreRow) -> Bool { row.line.games.any(game => game is :bowled(_)) }
+
+fn has_pins(row: ScoreRow) -> Bool {
+  row.line.games.any(game => game is :bowled(pins) and pins > 0)
+}
+
+pub fn first_placeholder(rows: [ScoreRow]) -> ScoreRow? {
+  claim if result is some(row) {
+    rows.has(row) and is_placeholder(row, rows)
+  } else {
+    every row in rows { not is_placeholder(row, rows) }
+  }
+
+  with_pins = lineups_with_pins(rows)
+  rows.first_where(row => has_score(row) and not with_pins.has((row.week, row.team, row.opponent)))
+}
+
+// By week, team and opponent.
+fn lineups_with_pins(rows: [ScoreRow]) -> Set<(Week, Size, Size?)> {
+  claim every key: (Week, Size, Size?) {
+    result.has(key)
+      == any row in rows { key == (row.week, row.team, row.opponent) and has_pins(row) }
+  }
+
+  var lineups = Set<(Week, Size, Size?)>()
+  for row in rows {
+    if has_pins(row) { lineups.add((row.week, row.team, row.opponent)) }
+  }
+
+  lineups
 }

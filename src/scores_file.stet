@@ -5,7 +5,7 @@ import ./league_rules { Rules }
 import ./matchups_file { Matchup }
 import ./roster_file { Roster }
 import ./score_rows { Mistake, ScoreRow, are_matches_of, is_acceptable, is_scheduled }
-import ./score_slips { is_placeholder }
+import ./score_slips { bowled_or_stayed_home, is_placeholder }
 import ./season { Line, Match, away_lines }
 import ./sheet { Problem, Row, Sheet }
 
@@ -13,11 +13,6 @@ pub const name = "scores.csv"
 
 // By week and team. An opponent of none is a bye.
 type Schedule { opponents: Map<(Week, Size), List<Size?>> = Map() }
-
-spec fn bowled_or_stayed_home(lines: [Line]) -> Bool {
-  lines.any(line => line.games.any(game => game is :bowled(pins) and pins > 0))
-    or lines.all(line => line.games.all(game => game is :absent))
-}
 
 // Returns the matches that have been bowled, in the order of `matchups`.
 pub fn read(text: Str, rules: Rules, roster: Roster, matchups: [Matchup]) -> List<Match> {
@@ -39,7 +34,20 @@ pub fn read(text: Str, rules: Rules, roster: Roster, matchups: [Matchup]) -> Lis
   }
 
   rows = read_rows(text, rules, roster, matchups)
-  score_rows.gather(rows, rules, matchups) catch mistake { fail explain(mistake, rules, roster) }
+  matches = score_rows.gather(rows, rules, matchups) catch mistake {
+    fail explain(mistake, rules, roster)
+  }
+
+  if score_slips.first_placeholder(rows) is some(row) { fail explain_placeholder(row, roster) }
+
+  prove every played in matches {
+    bowled_or_stayed_home(played.home.lines) and bowled_or_stayed_home(away_lines(played))
+  } by {
+    score_slips.no_lineup_is_all_zeros(rows, played.week, played.home.team, played.away?.team)
+    score_slips.no_lineup_is_all_zeros(rows, played.week, played.away?.team, played.home.team)
+  }
+
+  matches
 }
 
 fn read_rows(text: Str, rules: Rules, roster: Roster, matchups: [Matchup]) -> List<ScoreRow> {
@@ -86,6 +94,13 @@ fn explain(mistake: Mistake, rules: Rules, roster: Roster) -> Problem {
       Problem { file: name, line: none, message }
     }
   }
+}
+
+fn explain_placeholder(row: ScoreRow, roster: Roster) -> Problem {
+  kind = if row.opponent is none { "bye" } else { "match" }
+  message = "every score for {roster.teams[row.team]} in this {kind} of week {row.week} is 0. "
+    + "Enter A for an absence, or leave out a match that isn't bowled yet"
+  Problem { file: name, line: row.line_number, message }
 }
 
 const number_marks = ascii_set("#+-.:()")

@@ -3,7 +3,7 @@ import ./season { Lineup }
 
 const schedule = "week,team,opponent\n1,Aces,Bears\n2,Aces,Cats\n2,Bears,Aces\n3,Bears,Cats\n"
 const headings = "week,team,bowler,game 1,game 2,game 3,opponent\n"
-const week_1 = "1,Aces,Ann,100,a,300\n1,Bears,Bob,A,A,0\n"
+const week_1 = "1,Aces,Ann,100,a,300\n1,Bears,Bob,A,1,0\n"
 
 fn matches_in(text: Str, rules: Rules = usual_rules) -> List<Match> {
   roster = roster_file.read(small_roster_file, rules)
@@ -26,7 +26,10 @@ test "scores and absences are read, and matches that are still to come are left 
         team: 0,
         lines: [Line { bowler: 0, games: [:bowled(100), :absent, :bowled(300)] }],
       },
-      away: Lineup { team: 1, lines: [Line { bowler: 1, games: [:absent, :absent, :bowled(0)] }] },
+      away: Lineup {
+        team: 1,
+        lines: [Line { bowler: 1, games: [:absent, :bowled(1), :bowled(0)] }],
+      },
     },
   ]
 }
