@@ -1342,3 +1342,33 @@ test "a 0 counts if its team knocked down a pin in that match" (terms: Terms, se
     }
   )
 }
+
+fn swallowed_message(file: Str, line: Int) -> Text {
+  "{file}, line {line}: a cell in this row has both a line break and a comma, "
+    + "so it may be hiding other rows. Look for a stray \""
+}
+
+// Adds a notes column, with a ditto mark on each of these lines.
+fn with_ditto_marks(file: Str, lines: [Int]) -> Text {
+  var text = ""
+  for at, row in file.lines() {
+    note = if lines.has(at + 1) { "\"" } else if at == 0 { "notes" } else { "" }
+    text += "{row},{note}\n"
+  }
+
+  text
+}
+
+test "ditto marks around a week's scores are refused" with scenarios {
+  with_example(() => {
+    write_file("l/scores.csv", with_ditto_marks(scores_csv, [9, 17]))
+    expect_slip(swallowed_message("scores.csv", 9))
+  })
+}
+
+test "ditto marks around the tiebreak are refused" with scenarios {
+  with_example(() => {
+    write_file("l/rules.csv", with_ditto_marks(rules_csv + "tiebreak,scratch pins", [8, 9]))
+    expect_slip(swallowed_message("rules.csv", 8))
+  })
+}
