@@ -416,9 +416,10 @@ test "columns with other headings make no difference" (terms: Terms, seed: u64, 
     with scenarios {
   var rng = random.new(seed)
   league = drawn.part_way(edit rng, drawn.whole_season(edit rng, terms))
+  allowed_note = if model_reader.may_hide_rows(note) { note.replace(",", ";") } else { note }
   with_example(() => {
     for (name, text) in league.files() {
-      write_file("l/{name}", with_own_columns(edit rng, text, note))
+      write_file("l/{name}", with_own_columns(edit rng, text, allowed_note))
     }
 
     expect run_single_spaced("l") == CommandResult { stdout: league.report(league.latest_week()) }
@@ -1371,4 +1372,16 @@ test "ditto marks around the tiebreak are refused" with scenarios {
     write_file("l/rules.csv", with_ditto_marks(rules_csv + "tiebreak,scratch pins", [8, 9]))
     expect_slip(swallowed_message("rules.csv", 8))
   })
+}
+
+test "ditto marks on any two lines of any file are refused" with scenarios {
+  (file, ending) = (each(LeagueFile.all), each("\n", "\r\n"))
+  with_example(
+    () => for last in 2..=file.text.lines().size {
+      for first in 1..last {
+        write_file(file.path, with_ditto_marks(file.text, [first, last]).replace("\n", ending))
+        expect_slip(swallowed_message(file.path.trim_prefix("l/"), first))
+      }
+    }
+  )
 }

@@ -28,8 +28,13 @@ fn is_game(heading: Str) -> Bool {
   digits.bytes.all(byte => byte.is_digit())
 }
 
+pub fn may_hide_rows(cell: Str) -> Bool {
+  cell.contains(",") and cell.chars.any(c => c is '\n' | '\r')
+}
+
 fn read_table(file: [u8], required: [Str], has_games: Bool = false) -> Table? {
   raw_lines = csv.rows(try file.utf8(), ',') catch _ { return none }
+  if raw_lines.any(line => line.any(cell => may_hide_rows(cell))) { return none }
   lines = raw_lines
     .map(line => line.map(cell => Text(unicode.trim(cell))))
     .filter(line => line.any(cell => cell != ""))

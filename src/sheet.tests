@@ -30,3 +30,39 @@ test "a score is a whole number from 0 to 300" {
   expect problem_with("game1\n{bad}\n")
     == "a.csv, line 2: the game 1 column has \"{bad}\", but needs a whole number from 0 to 300"
 }
+
+table Piece       | text: Str {
+  comma           | ","
+  line_feed       | "\n"
+  carriage_return | "\r"
+  space           | " "
+  letter          | "x"
+  quote           | "\"\""
+}
+
+test "a cell is refused just if it has both a line break and a comma" (pieces: [Piece]) {
+  cell = "\"{pieces.map(piece => piece.text).join("")}\""
+
+  // It's a heading, a cell that's read, a note after a wrapped cell, or alone in its row.
+  (text, line) = each(
+    ("\ngame 1,{cell}\n1\n", 2),
+    ("game 1,name\n1\n2,{cell}\n", 3),
+    ("game 1,name,notes\n1,\"a\nb\"\n2,\"c\nd\",{cell}\n", 4),
+    ("game 1,notes\n1\n,{cell}", 3),
+  )
+  if pieces.has(:comma) and (pieces.has(:line_feed) or pieces.has(:carriage_return)) {
+    expect problem_with(text).starts_with("a.csv, line {line}: a cell in this row has both")
+  } else {
+    expect problem_with(text) == "no problem"
+  }
+}
+
+test "no stray quotes in two rows make a row vanish" {
+  var rows: List<Text> = ["x,Ann,1,x", ",Bob,2,", "x,Cal,3,x"]
+  for at in each([0, 1], [0, 2], [1, 2]) { rows[at].insert(each(0..=rows[at].size), "\"") }
+  sheet = read("a.csv", "notes,name,game 1,notes\n{rows.join("\n")}", ["name", "game 1"]) catch _ {
+    return
+  }
+
+  expect sheet.rows.map(row => row.line) == [2, 3, 4]
+}
