@@ -4,6 +4,7 @@
 Each has the answer that the program follows until the owner says otherwise.
 
 - **Do pins that were bowled in a forfeited game count as scratch pins?** No. The tiebreak's ticket counts "the pins that were bowled for" a team, and doesn't mention forfeits, but rule 8 says that a team never gets a pin from a game that it forfeited. So those games add nothing to Scratch, as they add nothing to Pins. Counting them would need an exception to rule 8.
+- **Should a cell that ends in a line break be refused, even with no comma?** No, since the ticket on slips says that such a cell is read as before. But a `"` at the end of one line, and another in the first cell of the next, join the two rows with no comma between the quotes. That's refused if the second row's cells then fall under no heading. It goes unnoticed if they all fall in ignored columns, or if the first line is the headings, so this is a gap in rule 12.
 
 ## Rules that must always hold
 1. Adding new scores never changes an old forfeit, target or result: a week's averages and handicaps come only from earlier weeks.
@@ -17,9 +18,11 @@ Each has the answer that the program follows until the owner says otherwise.
 9. The points won and the unearned points add up to all that was at stake.
 10. The tiebreak never changes anyone's points, average or handicap.
 11. Under `scratch pins`, of two teams that are level on points, the one with more scratch pins is always placed higher.
+12. No row that I typed is ever silently swallowed by another row's cell.
 
 ## Other rules
 - Names are matched without regard to case or to spaces at either end, and are printed as the roster first spells them. Headings, rule names and the tiebreak's value also ignore underscores and spaces of any kind, including line breaks.
+- A cell is tested for a line break and a comma as it's written, before the spaces at its ends are dropped. A line break there is a line feed or a carriage return.
 - Columns with other headings are ignored, and so is a row that's blank apart from those. A cell under no heading is refused.
 - A column is refused if it's for a game that the rules don't have, or is a second one for a game. It's a game's if its heading is "game" and a number, even as in "Game #4", "Game (4)" or "game 04".
 - A bowler may bowl in several matches in a week, for any team, but only once in each. Two teams meet at most once a week.

@@ -41,6 +41,7 @@ The percentage and the points may have two decimal places. A league gives both a
 Each of these exits with 1 and prints no report, whichever week is asked for.
 
 - **Zeros that hold a place.** A team's rows in a match or a bye are refused if they have at least one score, and every score is 0. An `A` isn't a score. Enter `A` for an absence, and leave out a match that isn't bowled yet. Any other 0 counts.
+- **A cell with both a line break and a comma,** in any file, even in a heading or a column that's ignored. That's what two stray `"`, such as ditto marks, make of the rows between them. A cell may have either one without the other.
 
 ## Byes and forfeits
 These are only for a league that has a legal lineup and a target margin, such as [example-byes/](example-byes).
@@ -72,7 +73,7 @@ The calculations below are proved for any league, in runs that don't crash. Read
 - **The code that prints the report** is given all the accepted matches, with the rules, starting averages and matchups that were read. A matchup is never given the result of another week or other teams.
 
 These are only tested:
-- **Reading the files:** the CSV, the headings, the rules, looking up names, recognizing `BYE`, and telling which opponent a row is for. So is refusing a cell that's blank or can't be read, and a row that fits no matchup. Each run checks that a game is from 0 to 300.
+- **Reading the files:** the CSV, the headings, the rules, looking up names, recognizing `BYE`, and telling which opponent a row is for. So is refusing a cell that's blank, can't be read or may hide other rows, and a row that fits no matchup. Each run checks that a game is from 0 to 300.
 - **A growing league:** that old matches also stay as they were when bowlers, teams or later weeks' matchups are added.
 - **The Place column:** that the report numbers the places by the league's own tiebreak, the exact numbers, which teams share a place, and the order of those that do.
 - **Printing:** choosing the week and showing that week's standings and averages, finding each matchup's result, putting each number beside the right name, each bowler's series, the team's handicap row, the `F` and `-` marks, the layout, the messages and the exit codes.

@@ -42,6 +42,12 @@ pub fn read(
   while reader.next() catch e {
     fail Problem { file, line: e.line, message: "{e.kind.message()}" }
   } {
+    if reader.row.any(cell => may_hide_rows(cell)) {
+      message = "a cell in this row has both a line break and a comma, "
+        + "so it may be hiding other rows. Look for a stray \""
+      fail Problem { file, line: reader.line, message }
+    }
+
     cells = reader.row.map(cell => Text(unicode.trim(cell)))
     if cells.all(cell => cell.is_empty()) { continue }
     if sheet.columns.is_empty() {
@@ -54,6 +60,10 @@ pub fn read(
   for heading in required { sheet.require_column(heading) }
   sheet
 }
+
+// CSV takes all that's between two quotes as one cell, even if they're ditto marks on different
+// lines.
+fn may_hide_rows(cell: Str) -> Bool { cell.has(',') and (cell.has('\n') or cell.has('\r')) }
 
 fn Sheet.set_columns(edit self, headings: [Text], is_read: fn(Str) -> Bool) {
   for heading in headings {

@@ -57,12 +57,16 @@ test "a cell is refused just if it has both a line break and a comma" (pieces: [
   }
 }
 
+// Returns none if the rows are refused.
+fn lines_read(rows: [Text]) -> List<Int>? {
+  text = "notes,name,game 1,notes\n{rows.join("\n")}"
+  sheet = read("a.csv", text, ["name", "game 1"]) catch _ { return none }
+  sheet.rows.map(row => row.line)
+}
+
 test "no stray quotes in two rows make a row vanish" {
   var rows: List<Text> = ["x,Ann,1,x", ",Bob,2,", "x,Cal,3,x"]
+  expect lines_read(rows) == [2, 3, 4]
   for at in each([0, 1], [0, 2], [1, 2]) { rows[at].insert(each(0..=rows[at].size), "\"") }
-  sheet = read("a.csv", "notes,name,game 1,notes\n{rows.join("\n")}", ["name", "game 1"]) catch _ {
-    return
-  }
-
-  expect sheet.rows.map(row => row.line) == [2, 3, 4]
+  expect lines_read(rows) is none or lines_read(rows) == [2, 3, 4]
 }
