@@ -1385,3 +1385,24 @@ test "ditto marks on any two lines of any file are refused" with scenarios {
     }
   )
 }
+
+fn absentee_message(line: Int, who: Str, own_team: Str, week: Int) -> Text {
+  "scores.csv, line {line}: {who} bowled for their own team, {own_team}, in week {week}, "
+    + "so they can't be another team's absentee"
+}
+
+test "someone who bowled for their own team that week can't be another's absentee" with scenarios {
+  with_example(() => {
+    write_file("l/scores.csv", scores_csv.replace("Sam Reed,166,152,171", "Carla Diaz,A,A,A"))
+    expect_slip(absentee_message(17, "Carla Diaz", "Split Ends", 2))
+  })
+}
+
+test "a team's own absentee is accepted, even after changing teams" with scenarios {
+  with_example(() => {
+    write_file("l/scores.csv", scores_csv.replace("Sam Reed,166,152,171", "Ken Ito,A,A,A"))
+    team = each("Spare Parts", "Split Ends", "")
+    write_file("l/roster.csv", roster_csv.replace("Spare Parts,Ken", "{team},Ken"))
+    expect run_command("l").stdout.contains("MATCH: Pin Pals 7, Spare Parts 0\n")
+  })
+}
