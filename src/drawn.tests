@@ -94,7 +94,7 @@ pub fn whole_season(edit rng: Rng, terms: Terms) -> League {
 
   // Chance can give a slip, which a single pin mends.
   for at in 0..league.cards.size {
-    if league.holds_a_place(league.cards[at]) { league.cards[at].games[0] = 1 }
+    if league.is_slip(league.cards[at]) { league.cards[at].games[0] = 1 }
   }
 
   league
@@ -109,6 +109,25 @@ pub fn with_low_scores(edit rng: Rng, league: League) -> League {
     if (card.week, card.team, card.opponent) != (week, team, opponent) { continue }
     for edit game in card.games { game = choices[rng.below(choices.size)] }
   }
+
+  changed
+}
+
+// Returns the league with one card made all absences, and given to someone who's only in other
+// matches, of that week or any other.
+pub fn with_absentee(edit rng: Rng, league: League) -> League {
+  var changed = copy league
+  at = rng.below(league.cards.size)
+  card = league.cards[at]
+  changed.cards[at].games = List.filled(league.games, none)
+
+  fixture = league.fixtures.first_where(each => each.has(card)) else panic("a card has a match")
+  is_any_week = rng.chance(0.3)
+  others = league.cards.filter(
+    other => (is_any_week or other.week == card.week)
+      and not league.cards.any(each => fixture.has(each) and each.bowler == other.bowler)
+  )
+  if rng.choice(others) is some(other) { changed.cards[at].bowler = other.bowler }
 
   changed
 }
@@ -185,4 +204,19 @@ test "scratch pins often change the order of a drawn league" {
   leagues = List.filled_by(300, _ => part_way(edit rng, whole_season(edit rng, terms)))
   expect 10
     <= leagues.count(league => ranking(league) != ranking(League { ..league, by_scratch: true }))
+}
+
+test "a drawn absentee or low score is often a slip, and often isn't" {
+  terms = Terms { base: 200, percent: 9000, penalty: 10, game_points: 200, series_points: 100 }
+  var rng = random.new(1)
+  leagues = List
+    .filled_by(100, _ => whole_season(edit rng, terms))
+    .filter(each => not each.cards.is_empty())
+  for changed in [
+    leagues.map(league => with_low_scores(edit rng, league)),
+    leagues.map(league => with_absentee(edit rng, league)),
+  ] {
+    slips = changed.count(league => league.cards.any(card => league.is_slip(card)))
+    expect 20 <= slips <= changed.size - 20
+  }
 }

@@ -1327,6 +1327,10 @@ fn expect_slip_or_report(league: League) {
     card = league.cards[at]
     kind = if card.opponent == "BYE" { "bye" } else { "match" }
     expect_slip(zeros_message(at + 2, card.team, card.week, kind))
+  } else if league.cards.find_where(card => league.borrows_absentee(card)) is some(at) {
+    Card { week, bowler, .. } = league.cards[at]
+    own_team = league.member(bowler).team else panic("a borrowed absentee has a team")
+    expect_slip(absentee_message(at + 2, bowler, own_team, week))
   } else {
     expect run_single_spaced("l") == CommandResult { stdout: league.report(league.latest_week()) }
   }
@@ -1405,4 +1409,14 @@ test "a team's own absentee is accepted, even after changing teams" with scenari
     write_file("l/roster.csv", roster_csv.replace("Spare Parts,Ken", "{team},Ken"))
     expect run_command("l").stdout.contains("MATCH: Pin Pals 7, Spare Parts 0\n")
   })
+}
+
+test "anyone may be an absentee, unless they bowled for their own team that week" (
+  terms: Terms,
+  seed: u64,
+) with scenarios {
+  var rng = random.new(seed)
+  league = drawn.whole_season(edit rng, terms)
+  if league.cards.is_empty() { return }
+  with_example(() => for _ in 0..3 { expect_slip_or_report(drawn.with_absentee(edit rng, league)) })
 }

@@ -68,6 +68,17 @@ pub fn League.holds_a_place(self, card: Card) -> Bool {
   not card.scores().is_empty() and scores.sum() == 0
 }
 
+// The card is all absences, for someone who bowled for their own team that week, which is another.
+pub fn League.borrows_absentee(self, card: Card) -> Bool {
+  own_team = @member(card.bowler).team
+  that_week = @cards.filter(each => each.week == card.week and each.bowler == card.bowler)
+  card.scores().is_empty()
+    and own_team != card.team
+    and that_week.any(each => own_team == each.team and not each.scores().is_empty())
+}
+
+pub fn League.is_slip(self, card: Card) -> Bool { @holds_a_place(card) or @borrows_absentee(card) }
+
 fn from_thousandths(number: Int) -> Text {
   var text = "{number / 1000}.{(number % 1000).zero_pad(3)}"
   while text.ends_with("0") { _ = text.pop() }

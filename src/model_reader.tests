@@ -193,6 +193,6 @@ pub fn read(rules: [u8], roster: [u8], matchups: [u8], scores: [u8]) -> League? 
 
   is_sound = league.fixtures.all(fixture => is_in_order(league, fixture))
     and not league.has_gap()
-    and not league.cards.any(card => league.holds_a_place(card))
+    and not league.cards.any(card => league.is_slip(card))
   if is_sound { league } else { none }
 }

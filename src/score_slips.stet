@@ -1,5 +1,5 @@
 // Finds rows of the scores that fit their matches, but can't be what happened at the lanes.
-import ./bowler { Week }
+import ./bowler { Bowler, Week }
 import ./score_rows { ScoreRow, lines_of }
 import ./season { Line }
 
@@ -14,6 +14,23 @@ pub spec fn is_placeholder(row: ScoreRow, rows: [ScoreRow]) -> Bool {
     if are_teammates(row, other) {
       every game in other.line.games { game is :absent | :bowled(0) }
     }
+  }
+}
+
+// The row is all absences, though its bowler has a score that week for their own, other, team.
+pub spec fn is_borrowed_absentee(row: ScoreRow, rows: [ScoreRow], bowlers: [Bowler]) -> Bool {
+  (every game in row.line.games { game is :absent }) and any other in rows {
+    other.week == row.week
+      and other.line.bowler == row.line.bowler
+      and other.team != row.team
+      and other.team == bowlers.get(row.line.bowler)?.team
+      and any game in other.line.games { game is :bowled(_) }
+  }
+}
+
+pub spec fn has_slip(rows: [ScoreRow], bowlers: [Bowler]) -> Bool {
+  any row in rows {
+    is_placeholder(row, rows) or is_borrowed_absentee(row, rows, bowlers)
   }
 }
 

@@ -5,7 +5,7 @@ import ./league_rules { Rules }
 import ./matchups_file { Matchup }
 import ./roster_file { Roster }
 import ./score_rows { Mistake, ScoreRow, are_matches_of, is_acceptable, is_scheduled }
-import ./score_slips { bowled_or_stayed_home, is_placeholder }
+import ./score_slips { bowled_or_stayed_home, has_slip }
 import ./season { Line, Match, away_lines }
 import ./sheet { Problem, Row, Sheet }
 
@@ -18,8 +18,7 @@ type Schedule { opponents: Map<(Week, Size), List<Size?>> = Map() }
 pub fn read(text: Str, rules: Rules, roster: Roster, matchups: [Matchup]) -> List<Match> {
   claim if succeeds { read_rows(text, rules, roster, matchups) succeeds }
   claim if read_rows(text, rules, roster, matchups) returns rows {
-    if is_acceptable(rows, rules, matchups)
-        and every row in rows { not is_placeholder(row, rows) } {
+    if is_acceptable(rows, rules, matchups) and not has_slip(rows, roster.bowlers) {
       succeeds and are_matches_of(result, rows, matchups)
     } else {
       fails
