@@ -41,6 +41,7 @@ The percentage and the points may have two decimal places. A league gives both a
 Each of these exits with 1 and prints no report, whichever week is asked for.
 
 - **Zeros that hold a place.** A team's rows in a match or a bye are refused if they have at least one score, and every score is 0. An `A` isn't a score. Enter `A` for an absence, and leave out a match that isn't bowled yet. Any other 0 counts.
+- **Another team's bowler as an absentee.** A row that's all `A`s is refused if the roster puts its bowler on another team, and they have a score for that team in the same week. Any other absentee is accepted.
 - **A cell with both a line break and a comma,** in any file, even in a heading or a column that's ignored. That's what two stray `"`, such as ditto marks, make of the rows between them. A cell may have either one without the other.
 
 ## Byes and forfeits
@@ -61,6 +62,7 @@ The calculations below are proved for any league, in runs that don't crash. Read
 - **Old matches stay as they were.** If rows are added anywhere in scores.csv, and it's accepted both before and after, each old match has the same lineups, totals, forfeits, targets and points. This supposes that the rules, the roster and the matchups are unchanged.
 - **Missing or repeated rows are refused:** a bowler who's in a match twice, a team with too few or too many rows in a match that has any, or a match with no scores though a later week has some.
 - **Zeros that hold a place are refused,** so no team is scored as having bowled a match in which it didn't knock down a pin.
+- **An absentee who bowled for their own, other, team that week is refused.**
 - **Otherwise the rows that were read are accepted,** and each counts once, in its own match.
 - **An average** is the bowler's pins over their games in the season's matches of earlier weeks, with the fraction dropped, or their starting average if there are none. Absences enter no average.
 - **A handicap** is the percentage of that average's shortfall, with the fraction dropped. A lower average never gets a smaller one.

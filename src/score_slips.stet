@@ -90,3 +90,40 @@ fn lineups_with_pins(rows: [ScoreRow]) -> Set<(Week, Size, Size?)> {
 
   lineups
 }
+
+pub fn first_borrowed_absentee(rows: [ScoreRow], bowlers: [Bowler]) -> ScoreRow? {
+  claim if result is some(row) {
+    rows.has(row) and is_borrowed_absentee(row, rows, bowlers)
+  } else {
+    every row in rows { not is_borrowed_absentee(row, rows, bowlers) }
+  }
+
+  busy = bowling_for_own_team(rows, bowlers)
+  rows.first_where(
+    row => not has_score(row)
+      and not is_for_own_team(row, bowlers)
+      and busy.has((row.week, row.line.bowler))
+  )
+}
+
+fn is_for_own_team(row: ScoreRow, bowlers: [Bowler]) -> Bool {
+  bowlers[row.line.bowler].team == row.team
+}
+
+// By week and bowler.
+fn bowling_for_own_team(rows: [ScoreRow], bowlers: [Bowler]) -> Set<(Week, Size)> {
+  claim every key: (Week, Size) {
+    result.has(key) == any row in rows {
+      key == (row.week, row.line.bowler)
+        and has_score(row)
+        and row.team == bowlers.get(row.line.bowler)?.team
+    }
+  }
+
+  var busy = Set<(Week, Size)>()
+  for row in rows {
+    if has_score(row) and is_for_own_team(row, bowlers) { busy.add((row.week, row.line.bowler)) }
+  }
+
+  busy
+}

@@ -38,6 +38,9 @@ pub fn read(text: Str, rules: Rules, roster: Roster, matchups: [Matchup]) -> Lis
   }
 
   if score_slips.first_placeholder(rows) is some(row) { fail explain_placeholder(row, roster) }
+  if score_slips.first_borrowed_absentee(rows, roster.bowlers) is some(row) {
+    fail explain_absentee(row, roster)
+  }
 
   prove every played in matches {
     bowled_or_stayed_home(played.home.lines) and bowled_or_stayed_home(away_lines(played))
@@ -99,6 +102,15 @@ fn explain_placeholder(row: ScoreRow, roster: Roster) -> Problem {
   kind = if row.opponent is none { "bye" } else { "match" }
   message = "every score for {roster.teams[row.team]} in this {kind} of week {row.week} is 0. "
     + "Enter A for an absence, or leave out a match that isn't bowled yet"
+  Problem { file: name, line: row.line_number, message }
+}
+
+fn explain_absentee(row: ScoreRow, roster: Roster) -> Problem {
+  member = roster.bowlers[row.line.bowler]
+  own_team = member.team else panic("a borrowed absentee has a team")
+  message =
+    "{member.name} bowled for their own team, {roster.teams[own_team]}, in week {row.week}, "
+      + "so they can't be another team's absentee"
   Problem { file: name, line: row.line_number, message }
 }
 
