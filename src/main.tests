@@ -1420,3 +1420,29 @@ test "anyone may be an absentee, unless they bowled for their own team that week
   if league.cards.is_empty() { return }
   with_example(() => for _ in 0..3 { expect_slip_or_report(drawn.with_absentee(edit rng, league)) })
 }
+
+fn stray_team_message(line: Int, team: Str, team_size: Int) -> Text {
+  "roster.csv, line {line}: the team \"{team}\" is in no matchup, and has fewer than {team_size} bowlers. "
+    + "Check its spelling, or give it a matchup in matchups.csv"
+}
+
+test "a slip in a team's name on the roster is refused" with scenarios {
+  // The message makes the direction mark visible.
+  (team, typed, shown) = each(
+    ("Alley Cats", "Ally Cats", "Ally Cats"),
+    ("Alley Cats", "Alley Cats\u{200f}", `Alley Cats\u{200f}`),
+    ("Işık", "IŞIK", "IŞIK"),
+  )
+  with_example(() => {
+    for file in LeagueFile.all {
+      write_file(
+        file.path,
+        file.text
+          .replace("Alley Cats", team)
+          .replace("{team},Raj Patel,142", "{typed},Raj Patel,142"),
+      )
+    }
+
+    expect_slip(stray_team_message(3, shown, 2))
+  })
+}
