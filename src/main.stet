@@ -49,6 +49,15 @@ fn report_on(folder: Path, chosen_week: Week?) -> Text {
       }
   }
 
+  // Once there are matchups, each team that it lists either has one or has enough bowlers for one.
+  claim before report.for_week(shown, shown_matchups, _) {
+    any roster_file.read(_, _) returned listed {
+      every team in 0..shown.teams.size {
+        not matchups_file.is_stray(team, listed, shown.rules, shown_matchups)
+      }
+    }
+  }
+
   rules = rules_file.read(read_file(folder, rules_file.name))
   roster = roster_file.read(read_file(folder, roster_file.name), rules)
   matchups = matchups_file.read(read_file(folder, matchups_file.name), roster)

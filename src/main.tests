@@ -189,7 +189,9 @@ test "later weeks' matchups and new bowlers change no old match" (terms: Terms, 
     old_matches = printed_matches(so_far)
     expect old_matches.size == fixtures.size
 
-    for at, team in [none, some("T0"), some("Latecomers")] {
+    var teams: List<Text?> = [none, "T0"]
+    teams.grow_by(league.team_size, "Latecomers")
+    for at, team in teams {
       newcomer = Member { name: "New {at}", team, starting: rng.between(0, 300) }
       league.members.insert(rng.between(0, league.members.size), newcomer)
     }
@@ -1323,7 +1325,10 @@ test "a bye whose only score is a 0 is refused" with scenarios {
 // The league is refused for the model's first slip, or else gets the model's report.
 fn expect_slip_or_report(league: League) {
   write_league(league)
-  if league.cards.find_where(card => league.holds_a_place(card)) is some(at) {
+  if league.members.find_where(member => league.is_on_stray_team(member)) is some(at) {
+    team = league.members[at].team else panic("the member has a team")
+    expect_slip(stray_team_message(at + 2, team, league.team_size))
+  } else if league.cards.find_where(card => league.holds_a_place(card)) is some(at) {
     card = league.cards[at]
     kind = if card.opponent == "BYE" { "bye" } else { "match" }
     expect_slip(zeros_message(at + 2, card.team, card.week, kind))
@@ -1444,5 +1449,87 @@ test "a slip in a team's name on the roster is refused" with scenarios {
     }
 
     expect_slip(stray_team_message(3, shown, 2))
+  })
+}
+
+// Members move one at a time to two new teams, until their old ones are down to a single member.
+test "a team needs a matchup or enough bowlers, once there are matchups" (terms: Terms, seed: u64)
+    with scenarios {
+  var rng = random.new(seed)
+  var league = drawn.whole_season(edit rng, terms)
+  if rng.chance(0.2) { league = League { ..league, fixtures: [], cards: [] } }
+  with_example(
+    () => for _ in 0..6 {
+      at = rng.below(league.members.size)
+      if league.members.count(each => each.team == league.members[at].team) > 1 {
+        league.members[at].team = "Typo {rng.below(2)}"
+        expect_slip_or_report(league)
+      }
+    }
+  )
+}
+
+test "a league that comes close to each slip gets its report" with scenarios {
+  with_ties(() => {
+    write_file("l/rules.csv", ties_rules.cut_text("tiebreak").0)
+    write_file(
+      "l/roster.csv",
+      """
+        team,bowler,starting average
+        Owls,Ann,150
+        Owls,Bea,160
+        Foxes,Cal,180
+        Hares,Dan,170
+        Hares,Eve,140
+        """,
+    )
+    write_file("l/matchups.csv", "week,team,opponent\n1,Owls,Foxes\n")
+    write_file(
+      "l/scores.csv",
+      """
+        week,team,bowler,game 1,game 2,notes
+        1,Owls,Ann,0,0,"hurt her wrist
+        fouled"
+        1,Owls,Bea,200,300,
+        1,Foxes,Cal,170,180,"late, paid"
+        1,Foxes,Dan,A,A,
+        """,
+    )
+    expect run_command("l") == CommandResult {
+      stdout: """
+        WEEK 1
+        Handicap: 100% of 200. Absent (a): average less 10. Points: 2 a game, 1 a series.
+
+        STANDINGS
+        Place  Team   Won  Lost  Pins
+        1      Foxes    4     1   770
+        2      Owls     1     4   680
+        3      Hares    0     0     0
+
+        MATCH: Owls 1, Foxes 4
+        Owls         Avg  Hcp  Game 1  Game 2  Series
+          Ann        150   50       0       0       0
+          Bea        160   40     200     300     500
+          Handicap                 90      90     180
+          Total                   290     390     680
+          Points                    0       1       0
+
+        Foxes        Avg  Hcp  Game 1  Game 2  Series
+          Cal        180   20     170     180     350
+          Dan (sub)  170   30    a160    a160     320
+          Handicap                 50      50     100
+          Total                   380     390     770
+          Points                    2       1       1
+
+        AVERAGES AND HANDICAPS FOR THE NEXT WEEK
+        Team   Bowler  Games  Pins  Avg  Hcp
+        Owls   Ann         2     0    0  200
+        Owls   Bea         2   500  250    0
+        Foxes  Cal         2   350  175   25
+        Hares  Dan         0     0  170   30
+        Hares  Eve         0     0  140   60
+
+        """,
+    }
   })
 }

@@ -1,6 +1,7 @@
 // Reads the schedule. It may run ahead of the scores, and a team may have two matches in a week, as
 // when one was postponed.
 import ./bowler { Week }
+import ./league_rules { Rules }
 import ./roster_file { Roster, is_bye }
 import ./rules_file
 import ./season { Match }
@@ -18,6 +19,13 @@ pub fn Matchup.describe(self, roster: Roster) -> Text {
 
 pub fn Matchup.is_for(self, played: Match) -> Bool {
   played.week == @week and played.home.team == @home and played.away?.team == @away
+}
+
+// The season has matchups, but none for this team, which also has too few bowlers to bowl one.
+pub spec fn is_stray(team: Int, roster: Roster, rules: Rules, matchups: [Matchup]) -> Bool {
+  not matchups.is_empty()
+    and (every matchup in matchups { matchup.home != team and matchup.away != team })
+    and roster.bowlers.count(member => member.team == team) < rules.bowlers_per_team
 }
 
 pub fn read(text: Str, roster: Roster) -> List<Matchup> {

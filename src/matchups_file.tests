@@ -1,4 +1,3 @@
-import ./league_rules { Rules }
 import ./samples { forfeit_rules, small_roster_file, usual_rules }
 
 fn matchups(rows: Str, rules: Rules = usual_rules) -> List<Matchup> {

@@ -79,6 +79,15 @@ pub fn League.borrows_absentee(self, card: Card) -> Bool {
 
 pub fn League.is_slip(self, card: Card) -> Bool { @holds_a_place(card) or @borrows_absentee(card) }
 
+// The member's team is in none of the fixtures, though there are some, and is short of members.
+pub fn League.is_on_stray_team(self, member: Member) -> Bool {
+  team = member.team else return false
+  sides = @fixtures.flat_map(each => [each.home, each.away])
+  not sides.is_empty()
+    and not sides.has(team)
+    and @members.count(each => each.team == team) < @team_size
+}
+
 fn from_thousandths(number: Int) -> Text {
   var text = "{number / 1000}.{(number % 1000).zero_pad(3)}"
   while text.ends_with("0") { _ = text.pop() }

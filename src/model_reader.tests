@@ -182,6 +182,7 @@ pub fn read(rules: [u8], roster: [u8], matchups: [u8], scores: [u8]) -> League? 
   }
 
   league.fixtures = try read_matchups(matchups, sides)
+  if league.members.any(member => league.is_on_stray_team(member)) { return none }
 
   sheet = try read_table(scores, ["week", "team", "bowler"], has_games: true)
   games = sheet.headings.filter(heading => is_game(heading))
