@@ -30,7 +30,7 @@ Each has the answer that the program follows until the owner says otherwise.
 - A team with neither a match nor a bye in a week gets no points, and scores for it are refused.
 - Scores are refused while a match or a bye of an earlier week has none. A postponed one is moved to the week in which it's bowled, and uses that week's handicaps. That can't be a week in which the same two teams already meet, or the team already has a bye.
 - A match or a bye that's added to an old week, with its scores, is a correction. It can change later handicaps and winners, with no warning.
-- A slip that leaves a possible league isn't questioned. A percentage of 0.9 means 0.9%, a misspelled team in the roster is a new team, and a stray comma can shift a row's last cell into a column that's ignored.
+- A slip that leaves a possible league isn't questioned. A percentage of 0.9 means 0.9%, a misspelled team in the roster is a new team if it has enough bowlers or there are no matchups yet, and a stray comma can shift a row's last cell into a column that's ignored.
 - An absent bowler's handicap comes from their average, and not from their absentee score. Neither a handicap nor an absentee score is ever below 0.
 - A lineup is the same for the whole match, so a bowler who stops early is absent for the games that are left.
 - Only a league with `legal lineup` and `target margin` has forfeits, targets and byes. In any other, even a team that's all absent can win, and `BYE` is an ordinary name.

@@ -42,6 +42,7 @@ Each of these exits with 1 and prints no report, whichever week is asked for.
 
 - **Zeros that hold a place.** A team's rows in a match or a bye are refused if they have at least one score, and every score is 0. An `A` isn't a score. Enter `A` for an absence, and leave out a match that isn't bowled yet. Any other 0 counts.
 - **Another team's bowler as an absentee.** A row that's all `A`s is refused if the roster puts its bowler on another team, and they have a score for that team in the same week. Any other absentee is accepted.
+- **A slip in a team's name.** Once matchups.csv has any row, a team is refused if it's in no matchup and has fewer bowlers on the roster than the bowlers per team. Names are matched without regard to case, but the Turkish dotted and dotless i aren't matched across case, so `IŞIK` isn't `Işık`. An invisible direction mark also makes a different name.
 - **A cell with both a line break and a comma,** in any file, even in a heading or a column that's ignored. That's what two stray `"`, such as ditto marks, make of the rows between them. A cell may have either one without the other.
 
 ## Byes and forfeits
@@ -64,6 +65,7 @@ The calculations below are proved for any league, in runs that don't crash. Read
 - **Zeros that hold a place are refused,** so no team is scored as having bowled a match in which it didn't knock down a pin.
 - **An absentee who bowled for their own, other, team that week is refused.**
 - **Otherwise the rows that were read are accepted,** and each counts once, in its own match.
+- **A team with no matchup and too few bowlers** is never in a report, once there are any matchups. That check refuses no other team.
 - **An average** is the bowler's pins over their games in the season's matches of earlier weeks, with the fraction dropped, or their starting average if there are none. Absences enter no average.
 - **A handicap** is the percentage of that average's shortfall, with the fraction dropped. A lower average never gets a smaller one.
 - **A team's total** is its scores, absentee scores and handicaps. If neither team forfeits a game or a series, the higher total takes its points, and a tie halves them.

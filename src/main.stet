@@ -61,6 +61,7 @@ fn report_on(folder: Path, chosen_week: Week?) -> Text {
   rules = rules_file.read(read_file(folder, rules_file.name))
   roster = roster_file.read(read_file(folder, roster_file.name), rules)
   matchups = matchups_file.read(read_file(folder, matchups_file.name), roster)
+  matchups_file.check_teams(roster, rules, matchups)
   matches = scores_file.read(read_file(folder, scores_file.name), rules, roster, matchups)
   if chosen_week is some(week) and not matches.any(played => played.week == week) {
     fail Problem { file: scores_file.name, line: none, message: "week {week} has no scores" }

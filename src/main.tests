@@ -1435,7 +1435,7 @@ test "a slip in a team's name on the roster is refused" with scenarios {
   // The message makes the direction mark visible.
   (team, typed, shown) = each(
     ("Alley Cats", "Ally Cats", "Ally Cats"),
-    ("Alley Cats", "Alley Cats\u{200f}", `Alley Cats\u{200f}`),
+    ("Alley Cats", "Alley Cats\u{200f}", `Alley Cats\xe2\x80\x8f`),
     ("Işık", "IŞIK", "IŞIK"),
   )
   with_example(() => {

@@ -65,6 +65,36 @@ pub fn read(text: Str, roster: Roster) -> List<Matchup> {
   matchups
 }
 
+// Refuses a team that's likely to be a slip in another's name.
+pub fn check_teams(roster: Roster, rules: Rules, matchups: [Matchup]) {
+  claim fails == any team in 0..roster.teams.size { is_stray(team, roster, rules, matchups) }
+
+  if matchups.is_empty() { return }
+  scheduled = scheduled_teams(matchups)
+  for team, size in roster.team_sizes() {
+    if scheduled.has(team) or size >= rules.bowlers_per_team { continue }
+    fail roster.team_problem(
+      team,
+      "the team \"{roster.teams[team]}\" is in no matchup, and has fewer than "
+        + "{rules.bowlers_per_team} bowlers. Check its spelling, or give it a matchup in {name}",
+    )
+  }
+}
+
+fn scheduled_teams(matchups: [Matchup]) -> Set<Size> {
+  claim every team: Size {
+    result.has(team) == any matchup in matchups { matchup.home == team or matchup.away == team }
+  }
+
+  var teams = Set<Size>()
+  for matchup in matchups {
+    teams.add(matchup.home)
+    if matchup.away is some(away) { teams.add(away) }
+  }
+
+  teams
+}
+
 fn matchup_in(row: Row, roster: Roster) -> Matchup {
   claim if succeeds { result.home != result.away }
 

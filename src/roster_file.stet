@@ -2,7 +2,7 @@
 import unicode { name_key }
 import ./bowler { Bowler }
 import ./league_rules { Rules }
-import ./sheet { Row }
+import ./sheet { Problem, Row }
 
 pub const name = "roster.csv"
 
@@ -10,6 +10,7 @@ pub type Roster {
   pub readonly has_byes: Bool,  // if not, BYE is a name like any other
   pub readonly teams: List<Text> = [],
   pub readonly bowlers: List<Bowler> = [],
+  first_lines: List<Int> = [],  // for each team, the line of its first bowler
   team_positions: Map<Text, Size> = Map(),
   bowler_positions: Map<Text, Size> = Map(),
 }
@@ -36,18 +37,42 @@ fn Roster.add(edit self, row: Row) {
     )
   }
 
-  team: Size? = if row.get("team") is some(team_name) { @add_team(team_name) } else { none }
+  team: Size? = if row.get("team") is some(team_name) {
+    @add_team(team_name, row.line)
+  } else {
+    none
+  }
+
   @bowler_positions[name_key(bowler_name)] = @bowlers.size
   @bowlers.push(Bowler { name: bowler_name, team, starting_average: row.score("starting average") })
 }
 
 // Returns the team's position, whether or not it's new.
-fn Roster.add_team(edit self, team: Str) -> Size {
+fn Roster.add_team(edit self, team: Str, line: Int) -> Size {
   if @team_positions.get(name_key(team)) is some(position) { return position }
   position = @teams.size
   @team_positions[name_key(team)] = position
   @teams.push(team)
+  @first_lines.push(line)
   position
+}
+
+// How many bowlers each team has.
+pub fn Roster.team_sizes(self) -> List<Int> {
+  claim result.size == @teams.size
+  claim every team, size in result { size == @bowlers.count(member => member.team == team) }
+
+  var sizes = List.filled(@teams.size, 0)
+  for member in @bowlers {
+    if member.team is some(team) { sizes[team] += 1 }
+  }
+
+  sizes
+}
+
+// A problem with a team, at the line of its first bowler.
+pub fn Roster.team_problem(self, team: Size, message: Str) -> Problem {
+  Problem { file: name, line: @first_lines[team], message }
 }
 
 // Returns the position of the team that's named in this column.
