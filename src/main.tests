@@ -1533,3 +1533,18 @@ test "a league that comes close to each slip gets its report" with scenarios {
     }
   })
 }
+
+test "a direction mark that's in every file changes nothing in the report" with scenarios {
+  (sample, team) =
+    each((Sample.plain, "Alley Cats"), (Sample.plain, "Split Ends"), (Sample.byes, "Hares"))
+  mark = each("\u{200f}", "\u{200e}", "\u{61c}")
+  with_example(() => {
+    for file in LeagueFile.all { write_file(file.path, file.text_in(sample)) }
+    expected = run_command("l").stdout
+    for file in LeagueFile.all {
+      write_file(file.path, file.text_in(sample).replace(team, team + mark))
+    }
+
+    expect run_command("l") == CommandResult { stdout: expected }
+  })
+}

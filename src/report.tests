@@ -132,3 +132,15 @@ test "the standings show the scratch pins that they're ranked by" {
 
     """
 }
+
+test "a heading shows a name as the tables do, with or without scores" {
+  odd = each("\u{200f}", "\u{202e}", "\u{2066}", "\u{2028}", "\u{200b}", "\n", "\u{1b}", "\u{85}")
+  name = each("A{odd}s", "{odd} As", "As {odd}")
+  league = small_season(name, forfeit_rules)
+  unbowled = [Matchup { week: 1, home: 2, away: 0 }, Matchup { week: 1, home: 0, away: none }]
+  sections = for_week(league, [matchups[0]] + unbowled, 1).split_text("\n\n").list()
+  shown = unicode.format_table([[name, "|"]], []).trim_suffix("  |\n")
+  expect sections[2].starts_with("MATCH: {shown} 0, Bears 0\n")
+  expect sections[4] == "MATCH: Cats v {shown}, no scores yet"
+  expect sections[5] == "BYE: {shown}, no scores yet"
+}
