@@ -22,7 +22,7 @@ Each has the answer that the program follows until the owner says otherwise.
 12. No row that I typed is ever silently swallowed by another row's cell.
 
 ## Other rules
-- Names are matched without regard to case or to spaces at either end, and are printed as the roster first spells them. Headings, rule names and the tiebreak's value also ignore underscores and spaces of any kind, including line breaks.
+- Names are matched without regard to case or to spaces at either end, and are printed as the roster first spells them, less any invisible direction marks. Headings, rule names and the tiebreak's value also ignore underscores and spaces of any kind, including line breaks.
 - A cell is tested for a line break and a comma as it's written, before the spaces at its ends are dropped. A line break there is a line feed or a carriage return.
 - Columns with other headings are ignored, and so is a row that's blank apart from those. A cell under no heading is refused.
 - A column is refused if it's for a game that the rules don't have, or is a second one for a game. It's a game's if its heading is "game" and a number, even as in "Game #4", "Game (4)" or "game 04".

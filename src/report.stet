@@ -1,5 +1,4 @@
 // Lays out one week's report as plain text.
-import printf
 import unicode { Align }
 import ./bowler { Week }
 import ./league_rules { Rules }
@@ -29,6 +28,9 @@ fn columns(rows: [List<Text>], text_columns: Size) -> Text {
     List.filled_by(rows[0].size, at => if at < text_columns { Align.left } else { Align.right })
   unicode.format_table(rows, alignments)
 }
+
+// A table leaves out invisible direction marks, and replaces what's unsafe to print.
+fn as_in_a_table(name: Str) -> Text { columns([[name]], 1).trim_suffix("\n") }
 
 fn rules_summary(rules: Rules) -> Text {
   var text = "Handicap: {short(rules.percentage)}% of {rules.base}. "
@@ -74,8 +76,8 @@ fn match_section(league: Season, matchup: Matchup) -> Text {
       and scored.away?.team == matchup.away
   }
 
-  home_name = printf.replace_control_chars(league.teams[matchup.home])
-  away_name = matchup.away.map(team => printf.replace_control_chars(league.teams[team]))
+  home_name = as_in_a_table(league.teams[matchup.home])
+  away_name = matchup.away.map(team => as_in_a_table(league.teams[team]))
   played = league.matches.first_where(each => matchup.is_for(each)) else {
     opponent = away_name else return "BYE: {home_name}, no scores yet\n"
     return "MATCH: {home_name} v {opponent}, no scores yet\n"
