@@ -26,6 +26,7 @@ Each has the answer that the program follows until the owner says otherwise.
 - A cell is tested for a line break and a comma as it's written, before the spaces at its ends are dropped. A line break there is a line feed or a carriage return.
 - Columns with other headings are ignored, and so is a row that's blank apart from those. A cell under no heading is refused.
 - A column is refused if it's for a game that the rules don't have, or is a second one for a game. It's a game's if its heading is "game" and a number, even as in "Game #4", "Game (4)" or "game 04".
+- A link that leaves the league's folder is refused even if it comes back in, as `../league/copy.csv` does. If a link's full path is in another folder of the same name, and this folder has that file too, the runtime's paragraph about settings comes before the advice. Telling that from a link within the folder would take access outside it.
 - A bowler may bowl in several matches in a week, for any team, but only once in each. Two teams meet at most once a week.
 - A team with neither a match nor a bye in a week gets no points, and scores for it are refused.
 - Scores are refused while a match or a bye of an earlier week has none. A postponed one is moved to the week in which it's bowled, and uses that week's handicaps. That can't be a week in which the same two teams already meet, or the team already has a bye.

@@ -8,7 +8,7 @@ Works out a bowling league's averages, handicaps, match points and standings fro
 
 The report has the standings, each of the week's matches game by game, and everyone's average and handicap for the next week ([a sample](test/example.out)). Teams are ranked by points won, and then by total pins with handicap. Teams that are level on both share a place. A league can also [break ties on scratch pins](#scratch-pins).
 
-It exits with 1 for a mistake in the files, and says where that is. It exits with 2 for a wrong option or a file that can't be read, and with 3 if the report can't be written.
+It exits with 1 for a mistake in the files, and says where that is. It exits with 2 for a wrong option or a file that can't be read, and with 3 if the report can't be written. A file that's a link out of the league's folder can't be read, so put a copy there. A link to the folder, or within it, works.
 
 ## The files
 Copy [example/](example) and edit it in a spreadsheet (save as CSV UTF-8) or a text editor.
@@ -78,6 +78,7 @@ The calculations below are proved for any league, in runs that don't crash. Read
 
 These are only tested:
 - **Reading the files:** the CSV, the headings, the rules, looking up names, recognizing `BYE`, and telling which opponent a row is for. So is refusing a cell that's blank, can't be read or may hide other rows, and a row that fits no matchup. Each run checks that a game is from 0 to 300.
+- **Links:** telling one that leads out of the folder from one that doesn't.
 - **A growing league:** that old matches also stay as they were when bowlers, teams or later weeks' matchups are added.
 - **The Place column:** that the report numbers the places by the league's own tiebreak, the exact numbers, which teams share a place, and the order of those that do.
 - **Printing:** choosing the week and showing that week's standings and averages, finding each matchup's result, putting each number beside the right name, each bowler's series, the team's handicap row, the `F` and `-` marks, the layout, the messages and the exit codes.

@@ -5,6 +5,7 @@ import cli
 import io
 import system
 import ./bowler { Week }
+import ./links
 import ./matchups_file
 import ./report
 import ./roster_file
@@ -21,9 +22,18 @@ data Options {
 
 Options is cli.Cli { folder as "FOLDER", week as "-w --week N" }
 
+type LinkOut { file: Text }
+
 fn read_file(folder: Path, name: Str) -> Text {
-  io.read_text("{folder}/{name}") catch io.Error { reason: :not_utf8, .. } {
-    fail Problem { file: name, line: none, message: "this isn't UTF-8, so save it as CSV UTF-8" }
+  destination = links.destination(folder, name)
+  if destination is :outside { fail LinkOut { file: name } }
+  io.read_text("{folder}/{name}") catch e {
+    if e.reason is :not_utf8 {
+      fail Problem { file: name, line: none, message: "this isn't UTF-8, so save it as CSV UTF-8" }
+    }
+
+    if e.reason is :denied and destination is :same_name { fail LinkOut { file: name } }
+    fail e
   }
 }
 
@@ -77,6 +87,10 @@ fn main() -> u8 {
   text = report_on(options.folder.path(), options.week) catch e {
     return match e {
       Problem(problem) => io.report(1, "league: {system.unquoted_line(problem.describe())}")
+      LinkOut(link) => io.report(
+        2,
+        "league: {link.file}: this is a link out of the league's folder, so put a copy there instead",
+      )
       io.Error(reason) => io.report(2, "league: {reason}")
     }
   }

@@ -44,6 +44,13 @@ for file in rules.csv roster.csv matchups.csv scores.csv; do
   ln -sfn "$target" "league/$file"
   for folder in alias ./alias/ "$top/alias"; do expect_run "$folder" 0 "$here/example.out" ""; done
 
+  # Only the runtime can tell that from a namesake with the same files, so it has its say first.
+  target=$top/old/league/sub/$file
+  ln -sfn "$target" "league/$file"
+  code=0
+  "$PROGRAM" league > out 2> err || code=$?
+  [ "$code $(cat out)$(tail -n 1 err)" = "2 $advice" ] || { echo "$target: $(cat err)"; exit 1; }
+
   # A broken link within the folder isn't a link out of it.
   target=missing
   ln -sfn "$target" "league/$file"
