@@ -3,7 +3,6 @@
 ## Open questions about the spec
 Each has the answer that the program follows until the owner says otherwise.
 
-- **Do pins that were bowled in a forfeited game count as scratch pins?** No. The tiebreak's ticket counts "the pins that were bowled for" a team, and doesn't mention forfeits, but rule 8 says that a team never gets a pin from a game that it forfeited. So those games add nothing to Scratch, as they add nothing to Pins. Counting them would need an exception to rule 8.
 - **Should a cell that ends in a line break be refused, even with no comma?** No, since the ticket on slips says that such a cell is read as before. But a `"` at the end of one line, and another in the first cell of the next, join the two rows with no comma between the quotes. That's refused if the second row's cells then fall under no heading. It goes unnoticed if they all fall in ignored columns, or if the first line is the headings, so this is a gap in rule 12.
 - **What if a bowler was absent for one team and bowled for another in the same week, and has since joined that other team?** The old row of `A`s is then refused. The ticket on slips wants a bowler who has changed teams accepted, but the roster has no dates, so these rows look just like the slip that it refuses. The secretary can give that row to a made-up bowler whose starting average is the one that it used.
 
