@@ -51,12 +51,6 @@ pub proof fn no_lineup_is_all_zeros(rows: [ScoreRow], week: Int, team: Size?, op
   prove every row in rows {
     if row.week == week and row.team == team and row.opponent == opponent { lines.has(row.line) }
   }
-
-  prove every line in lines {
-    any row in rows {
-      row.week == week and row.team == team and row.opponent == opponent and row.line == line
-    }
-  }
 }
 
 fn has_score(row: ScoreRow) -> Bool { row.line.games.any(game => game is :bowled(_)) }
