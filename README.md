@@ -43,7 +43,7 @@ Each of these exits with 1 and prints no report, whichever week is asked for.
 - **Zeros that hold a place.** A team's rows in a match or a bye are refused if they have at least one score, and every score is 0. An `A` isn't a score. Enter `A` for an absence, and leave out a match that isn't bowled yet. Any other 0 counts.
 - **Another team's bowler as an absentee.** A row that's all `A`s is refused if the roster puts its bowler on another team, and they have a score for that team in the same week. Any other absentee is accepted.
 - **A slip in a team's name.** Once matchups.csv has any row, a team is refused if it's in no matchup and has fewer bowlers on the roster than the bowlers per team. Names are matched without regard to case, but the Turkish dotted and dotless i aren't matched across case, so `IŞIK` isn't `Işık`. An invisible direction mark also makes a different name.
-- **A cell with both a line break and a comma,** in any file, even in a heading or a column that's ignored. That's what two stray `"`, such as ditto marks, make of the rows between them. A cell may have either one without the other.
+- **A cell with both a line break and a comma,** in any file, even in a heading or a column that's ignored. That's what two stray `"`, such as ditto marks, make of the rows between them. A cell may have either one without the other, so a `"` that ends one line and another in the first cell of the next aren't always noticed.
 
 ## Byes and forfeits
 These are only for a league that has a legal lineup and a target margin, such as [example-byes/](example-byes).
@@ -63,7 +63,7 @@ The calculations below are proved for any league, in runs that don't crash. Read
 - **Old matches stay as they were.** If rows are added anywhere in scores.csv, and it's accepted both before and after, each old match has the same lineups, totals, forfeits, targets and points. This supposes that the rules, the roster and the matchups are unchanged.
 - **Missing or repeated rows are refused:** a bowler who's in a match twice, a team with too few or too many rows in a match that has any, or a match with no scores though a later week has some.
 - **Zeros that hold a place are refused,** so no team is scored as having bowled a match in which it didn't knock down a pin.
-- **An absentee who bowled for their own, other, team that week is refused.**
+- **Another team's bowler is refused as an absentee,** if they have a score for their own team that week.
 - **Otherwise the rows that were read are accepted,** and each counts once, in its own match.
 - **A team with no matchup and too few bowlers** is never in a report, once there are any matchups. That check refuses no other team.
 - **An average** is the bowler's pins over their games in the season's matches of earlier weeks, with the fraction dropped, or their starting average if there are none. Absences enter no average.
@@ -83,4 +83,4 @@ These are only tested:
 - **The Place column:** that the report numbers the places by the league's own tiebreak, the exact numbers, which teams share a place, and the order of those that do.
 - **Printing:** choosing the week and showing that week's standings and averages, finding each matchup's result, putting each number beside the right name, each bowler's series, the team's handicap row, the `F` and `-` marks, the layout, the messages and the exit codes.
 
-The tests run the whole command against a plain model, under both tiebreaks, on drawn leagues that have substitutes, forfeits, byes, teams with no match or several in a week, partly scored weeks and decimals. They also enter those leagues' scores in batches, make slips in them, and add columns of the secretary's own. With a byte damaged in the files of either example, or of a league that uses scratch pins, the command has to refuse just what a plain reader does, and otherwise print the model's report. A typo that leaves a possible score can't be noticed.
+The tests run the whole command against a plain model, under both tiebreaks, on drawn leagues that have substitutes, forfeits, byes, teams with no match or several in a week, partly scored weeks and decimals. They also enter those leagues' scores in batches, make slips in them, and add columns of the secretary's own. Ditto marks are tried on every two lines of the example's files. With a byte damaged in the files of either example, or of a league that uses scratch pins, the command has to refuse just what a plain reader does, and otherwise print the model's report. A typo that leaves a possible score can't be noticed.

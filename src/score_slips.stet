@@ -17,7 +17,7 @@ pub spec fn is_placeholder(row: ScoreRow, rows: [ScoreRow]) -> Bool {
   }
 }
 
-// The row is all absences, though its bowler has a score that week for their own, other, team.
+// The row is all absences, for another team's bowler who has a score for that team in that week.
 pub spec fn is_borrowed_absentee(row: ScoreRow, rows: [ScoreRow], bowlers: [Bowler]) -> Bool {
   (every game in row.line.games { game is :absent }) and any other in rows {
     other.week == row.week
