@@ -1,11 +1,5 @@
 # Notes
 
-## Open questions about the spec
-Each has the answer that the program follows until the owner says otherwise.
-
-- **Should a cell that ends in a line break be refused, even with no comma?** No, since the ticket on slips says that such a cell is read as before. But a `"` at the end of one line, and another in the first cell of the next, join the two rows with no comma between the quotes. That's refused if the second row's cells then fall under no heading. It goes unnoticed if they all fall in ignored columns, or if the first line is the headings, so this is a gap in rule 12.
-- **What if a bowler was absent for one team and bowled for another in the same week, and has since joined that other team?** The old row of `A`s is then refused. The ticket on slips wants a bowler who has changed teams accepted, but the roster has no dates, so these rows look just like the slip that it refuses. The secretary can give that row to a made-up bowler whose starting average is the one that it used.
-
 ## Rules that must always hold
 1. Adding new scores never changes an old forfeit, target or result: a week's averages and handicaps come only from earlier weeks.
 2. My average is my pins divided by my games, with the fraction dropped. Until I've bowled a game, it's my starting average.
@@ -18,7 +12,7 @@ Each has the answer that the program follows until the owner says otherwise.
 9. The points won and the unearned points add up to all that was at stake.
 10. The tiebreak never changes anyone's points, average or handicap.
 11. Under `scratch pins`, of two teams that are level on points, the one with more scratch pins is always placed higher.
-12. No row that I typed is ever silently swallowed by another row's cell.
+12. No row that I typed is ever silently swallowed by another row's cell, with one limit: a cell may have a line break if it has no comma. So a `"` that ends one line and another in the first cell of the next join those two rows. That goes unnoticed if the first line is the headings, or if all the second row's cells then fall in ignored columns.
 
 ## Other rules
 - Names are matched without regard to case or to spaces at either end, and are printed as the roster first spells them, less any invisible direction marks. Headings, rule names and the tiebreak's value also ignore underscores and spaces of any kind, including line breaks.

@@ -41,7 +41,7 @@ The percentage and the points may have two decimal places. A league gives both a
 Each of these exits with 1 and prints no report, whichever week is asked for.
 
 - **Zeros that hold a place.** A team's rows in a match or a bye are refused if they have at least one score, and every score is 0. An `A` isn't a score. Enter `A` for an absence, and leave out a match that isn't bowled yet. Any other 0 counts.
-- **Another team's bowler as an absentee.** A row that's all `A`s is refused if the roster puts its bowler on another team, and they have a score for that team in the same week. Any other absentee is accepted.
+- **Another team's bowler as an absentee.** A row that's all `A`s is refused if the roster puts its bowler on another team, and they have a score for that team in the same week. Any other absentee is accepted. The roster has no dates, so this also refuses the old row of a bowler who was absent for one team, bowled for another that week, and has since joined that other team. To get round it, add a made-up substitute to the roster, whose starting average is the average that the row used, and put their name in that row.
 - **A slip in a team's name.** Once matchups.csv has any row, a team is refused if it's in no matchup and has fewer bowlers on the roster than the bowlers per team. Names are matched without regard to case, but the Turkish dotted and dotless i aren't matched across case, so `IŞIK` isn't `Işık`. An invisible direction mark also makes a different name.
 - **A cell with both a line break and a comma,** in any file, even in a heading or a column that's ignored. That's what two stray `"`, such as ditto marks, make of the rows between them. A cell may have either one without the other, so a `"` that ends one line and another in the first cell of the next aren't always noticed.
 
