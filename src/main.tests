@@ -2,33 +2,16 @@
 import printf
 import random { Rng }
 import server/scenarios { CommandResult, run_command, start_command, write_file }
+import ./command/harness { with_league }
+import ./command/sample_leagues { LeagueFile, Sample, all_samples, byes, example, ties }
 import ./drawn
 import ./model { Card, Fixture, League, Member, Terms }
 import ./model_reader
 
-const rules_csv: Str = embed "../example/rules.csv"
-const roster_csv: Str = embed "../example/roster.csv"
-const matchups_csv: Str = embed "../example/matchups.csv"
-const scores_csv: Str = embed "../example/scores.csv"
-
-fn with_example(scene: fn()) {
-  scenarios.run(
-    main,
-    autostart: false,
-    files: [
-      ("l/rules.csv", rules_csv),
-      ("l/roster.csv", roster_csv),
-      ("l/matchups.csv", matchups_csv),
-      ("l/scores.csv", scores_csv),
-    ],
-    scene,
-  )
-}
-
-fn scores_before(week: Int) -> Text { scores_csv.cut_text("\n{week},").0 + "\n" }
+fn scores_before(week: Int) -> Text { example.scores.cut_text("\n{week},").0 + "\n" }
 
 test "the report is for the latest week with scores" with scenarios {
-  with_example(() => {
+  with_league(example, () => {
     latest = run_command("l")
     expect latest.stdout.starts_with("WEEK 2\n")
     expect latest == CommandResult { stdout: run_command("l --week 2").stdout }
@@ -36,7 +19,7 @@ test "the report is for the latest week with scores" with scenarios {
 }
 
 test "an old week's report is the same as it was at the time" with scenarios {
-  with_example(() => {
+  with_league(example, () => {
     looking_back = run_command("l -w 1")
     write_file("l/scores.csv", scores_before(2))
     expect run_command("l") == CommandResult { stdout: looking_back.stdout }
@@ -44,7 +27,7 @@ test "an old week's report is the same as it was at the time" with scenarios {
 }
 
 test "before the season, the report has the starting handicaps" with scenarios {
-  with_example(() => {
+  with_league(example, () => {
     write_file("l/scores.csv", scores_before(1))
     text = run_command("l").stdout
     expect text.starts_with("BEFORE THE SEASON\n")
@@ -53,19 +36,19 @@ test "before the season, the report has the starting handicaps" with scenarios {
 }
 
 test "moving a bowler to another team changes no old result" with scenarios {
-  with_example(() => {
+  with_league(example, () => {
     before = run_command("l").stdout
-    write_file("l/roster.csv", roster_csv.replace("Alley Cats,Raj", "Pin Pals,Raj"))
+    write_file("l/roster.csv", example.roster.replace("Alley Cats,Raj", "Pin Pals,Raj"))
     expect run_command("l").stdout.cut_text("MATCH").0 == before.cut_text("MATCH").0
   })
 }
 
 test "a mistake in the files exits with 1, and prints no report" with scenarios {
-  with_example(() => {
+  with_league(example, () => {
     expect run_command("l --week 3")
       == CommandResult { exit_code: 1, stderr: "league: scores.csv: week 3 has no scores\n" }
 
-    write_file("l/scores.csv", scores_csv.replace("Ken Ito", "Ken Itoh"))
+    write_file("l/scores.csv", example.scores.replace("Ken Ito", "Ken Itoh"))
     expect run_command("l") == CommandResult {
       exit_code: 1,
       stderr: "league: scores.csv, line 9: roster.csv has no bowler called \"Ken Itoh\"\n",
@@ -80,7 +63,7 @@ test "a mistake in the files exits with 1, and prints no report" with scenarios 
 }
 
 test "a missing file or a wrong option exits with 2" with scenarios {
-  with_example(() => {
+  with_league(example, () => {
     expect run_command("x")
       == CommandResult { exit_code: 2, stderr: "league: \"x/rules.csv\": no such file or folder\n" }
     expect run_command("").exit_code == 2
@@ -89,7 +72,7 @@ test "a missing file or a wrong option exits with 2" with scenarios {
 }
 
 test "a reader that goes away ends the tool with 141" with scenarios {
-  with_example(() => {
+  with_league(example, () => {
     process = start_command("l")
     process.close_output()
     expect process.wait_for_exit(1m) == 141
@@ -111,14 +94,15 @@ test "every week's whole report matches a plain model" (terms: Terms, seed: u64)
   whole = drawn.whole_season(edit rng, terms)
   by_pins = [whole, drawn.part_way(edit rng, whole)]
   leagues = by_pins.flat_map(league => [league, League { ..league, by_scratch: true }])
-  with_example(
+  with_league(
+    example,
     () => for league in leagues {
       write_league(league)
       expect run_single_spaced("l") == CommandResult { stdout: league.report(league.latest_week()) }
       for week in Set.of(league.cards.map(card => card.week)) {
         expect run_single_spaced("l --week {week}") == CommandResult { stdout: league.report(week) }
       }
-    }
+    },
   )
 }
 
@@ -154,7 +138,7 @@ test "adding rows to an accepted file changes no old match" (terms: Terms, seed:
 
   batches.push(whole.fixtures)
 
-  with_example(() => {
+  with_league(example, () => {
     var entered = List<Fixture>(), old_matches = List<Text>()
     for batch in batches {
       league = drawn.scored_for(whole, entered + batch)
@@ -184,7 +168,7 @@ test "later weeks' matchups and new bowlers change no old match" (terms: Terms, 
   week = rng.between(0, league.latest_week())
   fixtures = league.fixtures.filter(each => each.week <= week)
   so_far = League { ..drawn.scored_for(league, fixtures), fixtures }
-  with_example(() => {
+  with_league(example, () => {
     write_league(so_far)
     old_matches = printed_matches(so_far)
     expect old_matches.size == fixtures.size
@@ -270,7 +254,8 @@ test "any one slip in a league's scores is reported" (terms: Terms, seed: u64) w
   var rng = random.new(seed)
   league = drawn.part_way(edit rng, drawn.whole_season(edit rng, terms))
   if league.cards.is_empty() { return }
-  with_example(
+  with_league(
+    example,
     () => for slip in Slip.all {
       var mistaken = copy league
       reason = make_slip(edit mistaken, slip, rng.below(league.cards.size), edit rng)
@@ -281,31 +266,14 @@ test "any one slip in a league's scores is reported" (terms: Terms, seed: u64) w
         expect run_single_spaced("l")
           == CommandResult { stdout: mistaken.report(mistaken.latest_week()) }
       }
-    }
+    },
   )
-}
-
-table LeagueFile | path: Str        | text: Str    | byes_text: Str | ties_text: Str {
-  rules          | "l/rules.csv"    | rules_csv    | byes_rules     | ties_rules
-  roster         | "l/roster.csv"   | roster_csv   | byes_roster    | ties_roster
-  matchups       | "l/matchups.csv" | matchups_csv | byes_matchups  | ties_matchups
-  scores         | "l/scores.csv"   | scores_csv   | byes_scores    | ties_scores
-}
-
-type Sample = plain | byes | ties
-
-fn LeagueFile.text_in(self, sample: Sample) -> Str {
-  match sample {
-    :plain => @text
-    :byes => @byes_text
-    :ties => @ties_text
-  }
 }
 
 // Changes one byte of a file, or cuts the file short there. If the files still make a league, the
 // report has to be that league's.
 fn check_damaged(sample: Sample, file: LeagueFile, at: Size, new_byte: u8?) {
-  var files = LeagueFile.all.map(each => copy each.text_in(sample).bytes)
+  var files = LeagueFile.all.map(each => copy sample.text(each).bytes)
   edit damaged = files[Int(file)]
   if new_byte is some(byte) { damaged[at] = byte } else { damaged.truncate(at) }
   for each_file in LeagueFile.all { write_file(each_file.path, files[Int(each_file)]) }
@@ -324,20 +292,22 @@ test "a damaged file gets the right report or a message, and never a crash" (
   position: u16,
   new_byte: u8?,
 ) with scenarios {
-  with_example(
-    () => for sample in Sample.all {
-      check_damaged(sample, file, Int(position) % file.text_in(sample).size, new_byte)
-    }
+  with_league(
+    example,
+    () => for sample in all_samples {
+      check_damaged(sample, file, Int(position) % sample.text(file).size, new_byte)
+    },
   )
 }
 
 // Few random bytes leave a league that can be read, but these often do.
 test "a likely typo at any place gets the right report or a message" with scenarios {
   set_time_limit(120s)
-  (sample, file) = (each(Sample.all), each(LeagueFile.all))
+  (sample, file) = (each(all_samples), each(LeagueFile.all))
   typo: u8? = each(none, '0', '1', '2', 'a', ' ', ',', '\n')
-  with_example(
-    () => for at in 0..file.text_in(sample).size { check_damaged(sample, file, at, typo) }
+  with_league(
+    example,
+    () => for at in 0..sample.text(file).size { check_damaged(sample, file, at, typo) },
   )
 }
 
@@ -359,11 +329,11 @@ fn retyped(edit rng: Rng, words: Str) -> Text {
 
 test "how headings and rule names are spaced makes no difference" (seed: u64) with scenarios {
   var rng = random.new(seed)
-  with_example(() => {
+  with_league(example, () => {
     expected = run_command("l").stdout
     for file in LeagueFile.all {
       var lines = List<Text>()
-      for at, line in file.text.lines() {
+      for at, line in example.text(file).lines() {
         var cells = line.split(',').map(cell => Text(cell))
         for column in 0..cells.size {
           if at == 0 or (file is :rules and column == 0) {
@@ -383,13 +353,13 @@ test "how headings and rule names are spaced makes no difference" (seed: u64) wi
 
 test "a secretary's own columns may share a heading, or be filled in below the last row"
     with scenarios {
-  with_example(() => {
+  with_league(example, () => {
     expected = run_command("l").stdout
     write_file(
       "l/scores.csv",
       each(
-        scores_csv.replace("game 3\n", "game 3,split,split\n"),
-        scores_csv.replace("game 3\n", "game 3,series\n") + ",,,,,,0\n",
+        example.scores.replace("game 3\n", "game 3,split,split\n"),
+        example.scores.replace("game 3\n", "game 3,series\n") + ",,,,,,0\n",
       ),
     )
     expect run_command("l") == CommandResult { stdout: expected }
@@ -419,7 +389,7 @@ test "columns with other headings make no difference" (terms: Terms, seed: u64, 
   var rng = random.new(seed)
   league = drawn.part_way(edit rng, drawn.whole_season(edit rng, terms))
   allowed_note = if model_reader.may_hide_rows(note) { note.replace(",", ";") } else { note }
-  with_example(() => {
+  with_league(example, () => {
     for (name, text) in league.files() {
       write_file("l/{name}", with_own_columns(edit rng, text, allowed_note))
     }
@@ -428,25 +398,9 @@ test "columns with other headings make no difference" (terms: Terms, seed: u64, 
   })
 }
 
-// A league of three teams, with byes and forfeits.
-const byes_rules: Str = embed "../example-byes/rules.csv"
-const byes_roster: Str = embed "../example-byes/roster.csv"
-const byes_matchups: Str = embed "../example-byes/matchups.csv"
-const byes_scores: Str = embed "../example-byes/scores.csv"
-
-fn with_byes(scene: fn()) {
-  with_example(() => {
-    write_file("l/rules.csv", byes_rules)
-    write_file("l/roster.csv", byes_roster)
-    write_file("l/matchups.csv", byes_matchups)
-    write_file("l/scores.csv", byes_scores)
-    scene()
-  })
-}
-
 test "a team with a bye earns the points of each target that it reaches" with scenarios {
-  with_byes(() => {
-    write_file("l/scores.csv", byes_scores.cut_text("\n2,").0)
+  with_league(byes, () => {
+    write_file("l/scores.csv", byes.scores.cut_text("\n2,").0)
     expect run_command("l") == CommandResult {
       stdout: """
         WEEK 1
@@ -499,7 +453,7 @@ test "a team with a bye earns the points of each target that it reaches" with sc
 }
 
 test "a team that stays home forfeits everything" with scenarios {
-  with_byes(() => {
+  with_league(byes, () => {
     expect run_command("l") == CommandResult {
       stdout: """
         WEEK 2
@@ -553,10 +507,10 @@ test "a team that stays home forfeits everything" with scenarios {
 }
 
 test "teams that forfeit only some games compare what's left of their series" with scenarios {
-  with_byes(() => {
+  with_league(byes, () => {
     write_file(
       "l/rules.csv",
-      byes_rules.replace("team,2", "team,3").replace("lineup,1", "lineup,2"),
+      byes.rules.replace("team,2", "team,3").replace("lineup,1", "lineup,2"),
     )
     write_file(
       "l/roster.csv",
@@ -636,7 +590,7 @@ test "teams that forfeit only some games compare what's left of their series" wi
 }
 
 test "a team may have a bye and a match, and both teams may forfeit" with scenarios {
-  with_byes(() => {
+  with_league(byes, () => {
     write_file(
       "l/rules.csv",
       """
@@ -728,8 +682,8 @@ test "a team may have a bye and a match, and both teams may forfeit" with scenar
 
 test "without the rules for forfeits, a team called Bye can win while it's all absent"
     with scenarios {
-  with_byes(() => {
-    write_file("l/rules.csv", byes_rules.replace("legal lineup,1\ntarget margin,10\n", ""))
+  with_league(byes, () => {
+    write_file("l/rules.csv", byes.rules.replace("legal lineup,1\ntarget margin,10\n", ""))
     write_file(
       "l/roster.csv",
       """
@@ -795,9 +749,9 @@ test "without the rules for forfeits, a team called Bye can win while it's all a
 }
 
 test "a bye in a league without the rules for it is reported" with scenarios {
-  with_byes(() => {
-    write_file("l/scores.csv", byes_scores.cut_text("\n2,").0)
-    write_file("l/rules.csv", byes_rules.replace("legal lineup,1\ntarget margin,10\n", ""))
+  with_league(byes, () => {
+    write_file("l/scores.csv", byes.scores.cut_text("\n2,").0)
+    write_file("l/rules.csv", byes.rules.replace("legal lineup,1\ntarget margin,10\n", ""))
     expect run_command("l") == CommandResult {
       exit_code: 1,
       stderr: "league: matchups.csv, line 3: "
@@ -807,10 +761,10 @@ test "a bye in a league without the rules for it is reported" with scenarios {
 }
 
 test "a bye has to have scores if a later week does" with scenarios {
-  with_byes(() => {
+  with_league(byes, () => {
     write_file(
       "l/scores.csv",
-      byes_scores.lines().filter(row => not row.starts_with("1,Owls")).join("\n"),
+      byes.scores.lines().filter(row => not row.starts_with("1,Owls")).join("\n"),
     )
     expect run_command("l") == CommandResult {
       exit_code: 1,
@@ -821,9 +775,9 @@ test "a bye has to have scores if a later week does" with scenarios {
 }
 
 test "a legal lineup can't be larger than a team" with scenarios {
-  with_byes(() => {
-    write_file("l/scores.csv", byes_scores.cut_text("\n2,").0)
-    write_file("l/rules.csv", byes_rules.replace("lineup,1", "lineup,3"))
+  with_league(byes, () => {
+    write_file("l/scores.csv", byes.scores.cut_text("\n2,").0)
+    write_file("l/rules.csv", byes.rules.replace("lineup,1", "lineup,3"))
     expect run_command("l") == CommandResult {
       exit_code: 1,
       stderr: "league: rules.csv, line 9: the value column has \"3\", "
@@ -832,66 +786,8 @@ test "a legal lineup can't be larger than a team" with scenarios {
   })
 }
 
-// A league of four teams, which pins and scratch pins put in different orders.
-const ties_rules = """
-  rule,value
-  base,200
-  percentage,100
-  absent penalty,10
-  game points,2
-  series points,1
-  games per match,2
-  bowlers per team,2
-  tiebreak,scratch pins
-  """
-
-const ties_roster = """
-  team,bowler,starting average
-  Owls,Ann,120
-  Owls,Bea,130
-  Foxes,Cal,180
-  Foxes,Dan,190
-  Hares,Eve,150
-  Hares,Fay,150
-  Moles,Gus,160
-  Moles,Hal,170
-  """
-
-const ties_matchups = """
-  week,team,opponent
-  1,Owls,Hares
-  1,Foxes,Moles
-  2,Owls,Foxes
-  """
-
-const ties_scores = """
-  week,team,bowler,game 1,game 2
-  1,Owls,Ann,140,130
-  1,Owls,Bea,150,140
-  1,Hares,Eve,150,140
-  1,Hares,Fay,160,150
-  1,Foxes,Cal,185,190
-  1,Foxes,Dan,195,190
-  1,Moles,Gus,165,160
-  1,Moles,Hal,A,A
-  2,Owls,Ann,135,135
-  2,Owls,Bea,145,145
-  2,Foxes,Cal,100,100
-  2,Foxes,Dan,100,100
-  """
-
-fn with_ties(scene: fn()) {
-  with_example(() => {
-    write_file("l/rules.csv", ties_rules)
-    write_file("l/roster.csv", ties_roster)
-    write_file("l/matchups.csv", ties_matchups)
-    write_file("l/scores.csv", ties_scores)
-    scene()
-  })
-}
-
 test "scratch pins up to the report's week separate teams that are level on points" with scenarios {
-  with_ties(() => {
+  with_league(ties, () => {
     expect run_command("l --week 1") == CommandResult {
       stdout: """
         WEEK 1
@@ -952,9 +848,9 @@ test "scratch pins up to the report's week separate teams that are level on poin
 }
 
 test "a tiebreak on pins is ranked and printed as if there were none" with scenarios {
-  with_ties(() => {
-    write_file("l/rules.csv", ties_rules.replace("scratch pins", "pins"))
-    write_file("l/scores.csv", ties_scores.cut_text("\n2,").0)
+  with_league(ties, () => {
+    write_file("l/rules.csv", ties.rules.replace("scratch pins", "pins"))
+    write_file("l/scores.csv", ties.scores.cut_text("\n2,").0)
     expect run_command("l") == CommandResult {
       stdout: """
         WEEK 1
@@ -1014,8 +910,8 @@ test "a tiebreak on pins is ranked and printed as if there were none" with scena
 }
 
 test "points come before scratch pins" with scenarios {
-  with_ties(() => {
-    write_file("l/rules.csv", ties_rules.replace("tiebreak,scratch pins", "Tie Break,Scratch_Pins"))
+  with_league(ties, () => {
+    write_file("l/rules.csv", ties.rules.replace("tiebreak,scratch pins", "Tie Break,Scratch_Pins"))
     expect run_command("l") == CommandResult {
       stdout: """
         WEEK 2
@@ -1061,10 +957,10 @@ test "points come before scratch pins" with scenarios {
 }
 
 test "pins separate teams that are level on scratch pins too" with scenarios {
-  with_ties(() => {
+  with_league(ties, () => {
     write_file(
       "l/rules.csv",
-      ties_rules.replace("match,2\nbowlers per team,2", "match,1\nbowlers per team,1"),
+      ties.rules.replace("match,2\nbowlers per team,2", "match,1\nbowlers per team,1"),
     )
     write_file(
       "l/roster.csv",
@@ -1076,7 +972,7 @@ test "pins separate teams that are level on scratch pins too" with scenarios {
         Hares,Eve,170
         """,
     )
-    write_file("l/matchups.csv", ties_matchups.cut_text("\n2,").0)
+    write_file("l/matchups.csv", ties.matchups.cut_text("\n2,").0)
     write_file(
       "l/scores.csv",
       """
@@ -1139,12 +1035,12 @@ test "pins separate teams that are level on scratch pins too" with scenarios {
 }
 
 test "a bye's pins and a substitute's count as scratch pins" with scenarios {
-  with_ties(() => {
+  with_league(ties, () => {
     write_file(
       "l/rules.csv",
-      ties_rules.replace("tiebreak", "legal lineup,1\ntarget margin,10\ntiebreak"),
+      ties.rules.replace("tiebreak", "legal lineup,1\ntarget margin,10\ntiebreak"),
     )
-    write_file("l/roster.csv", ties_roster.cut_text("Moles").0 + ",Sam,200")
+    write_file("l/roster.csv", ties.roster.cut_text("Moles").0 + ",Sam,200")
     write_file(
       "l/matchups.csv",
       """
@@ -1219,10 +1115,10 @@ test "a bye's pins and a substitute's count as scratch pins" with scenarios {
 }
 
 test "before the season, no team has any scratch pins" with scenarios {
-  with_ties(() => {
-    write_file("l/roster.csv", ties_roster.cut_text("Hares").0)
+  with_league(ties, () => {
+    write_file("l/roster.csv", ties.roster.cut_text("Hares").0)
     write_file("l/matchups.csv", "week,team,opponent\n2,Owls,Foxes")
-    write_file("l/scores.csv", ties_scores.lines()[0])
+    write_file("l/scores.csv", ties.scores.lines()[0])
     expect run_command("l") == CommandResult {
       stdout: """
         BEFORE THE SEASON
@@ -1247,9 +1143,9 @@ test "before the season, no team has any scratch pins" with scenarios {
 }
 
 test "an unknown tiebreak is reported" with scenarios {
-  with_ties(() => {
-    write_file("l/rules.csv", ties_rules.replace("scratch pins", "high game"))
-    write_file("l/scores.csv", ties_scores.cut_text("\n2,").0)
+  with_league(ties, () => {
+    write_file("l/rules.csv", ties.rules.replace("scratch pins", "high game"))
+    write_file("l/scores.csv", ties.scores.cut_text("\n2,").0)
     expect run_command("l") == CommandResult {
       exit_code: 1,
       stderr: "league: rules.csv, line 9: the value column has \"high game\", "
@@ -1260,8 +1156,8 @@ test "an unknown tiebreak is reported" with scenarios {
 
 // Ann's 300 would put the Owls first, but they forfeited that game.
 test "what's bowled in a forfeited game can't break a tie" with scenarios {
-  with_ties(() => {
-    write_file("l/rules.csv", ties_rules + "\nlegal lineup,2\ntarget margin,10")
+  with_league(ties, () => {
+    write_file("l/rules.csv", ties.rules + "\nlegal lineup,2\ntarget margin,10")
     write_file(
       "l/scores.csv",
       """
@@ -1301,10 +1197,10 @@ fn zeros_message(line: Int, team: Str, week: Int, kind: Str) -> Text {
 }
 
 test "zeros that hold a place for next week's match are refused" with scenarios {
-  with_example(() => {
+  with_league(example, () => {
     write_file(
       "l/scores.csv",
-      scores_csv + """
+      example.scores + """
         3,Alley Cats,Ann Lee,0,0,0
         3,Alley Cats,Raj Patel,0,0,0
         3,Spare Parts,Dee Walsh,0,0,0
@@ -1316,8 +1212,8 @@ test "zeros that hold a place for next week's match are refused" with scenarios 
 }
 
 test "a bye whose only score is a 0 is refused" with scenarios {
-  with_byes(() => {
-    write_file("l/scores.csv", byes_scores + "3,Foxes,Cal,0,A,A\n3,Foxes,Dan,A,A,A\n")
+  with_league(byes, () => {
+    write_file("l/scores.csv", byes.scores + "3,Foxes,Cal,0,A,A\n3,Foxes,Dan,A,A,A\n")
     expect_slip(zeros_message(14, "Foxes", 3, "bye"))
   })
 }
@@ -1346,10 +1242,11 @@ test "a 0 counts if its team knocked down a pin in that match" (terms: Terms, se
   var rng = random.new(seed)
   league = drawn.whole_season(edit rng, terms)
   if league.cards.is_empty() { return }
-  with_example(
+  with_league(
+    example,
     () => for _ in 0..3 {
       expect_slip_or_report(drawn.with_low_scores(edit rng, league))
-    }
+    },
   )
 }
 
@@ -1370,28 +1267,32 @@ fn with_ditto_marks(file: Str, lines: [Int]) -> Text {
 }
 
 test "ditto marks around a week's scores are refused" with scenarios {
-  with_example(() => {
-    write_file("l/scores.csv", with_ditto_marks(scores_csv, [9, 17]))
+  with_league(example, () => {
+    write_file("l/scores.csv", with_ditto_marks(example.scores, [9, 17]))
     expect_slip(swallowed_message("scores.csv", 9))
   })
 }
 
 test "ditto marks around the tiebreak are refused" with scenarios {
-  with_example(() => {
-    write_file("l/rules.csv", with_ditto_marks(rules_csv + "tiebreak,scratch pins", [8, 9]))
+  with_league(example, () => {
+    write_file("l/rules.csv", with_ditto_marks(example.rules + "tiebreak,scratch pins", [8, 9]))
     expect_slip(swallowed_message("rules.csv", 8))
   })
 }
 
 test "ditto marks on any two lines of any file are refused" with scenarios {
   (file, ending) = (each(LeagueFile.all), each("\n", "\r\n"))
-  with_example(
-    () => for last in 2..=file.text.lines().size {
+  with_league(
+    example,
+    () => for last in 2..=example.text(file).lines().size {
       for first in 1..last {
-        write_file(file.path, with_ditto_marks(file.text, [first, last]).replace("\n", ending))
+        write_file(
+          file.path,
+          with_ditto_marks(example.text(file), [first, last]).replace("\n", ending),
+        )
         expect_slip(swallowed_message(file.path.trim_prefix("l/"), first))
       }
-    }
+    },
   )
 }
 
@@ -1401,17 +1302,17 @@ fn absentee_message(line: Int, who: Str, own_team: Str, week: Int) -> Text {
 }
 
 test "someone who bowled for their own team that week can't be another's absentee" with scenarios {
-  with_example(() => {
-    write_file("l/scores.csv", scores_csv.replace("Sam Reed,166,152,171", "Carla Diaz,A,A,A"))
+  with_league(example, () => {
+    write_file("l/scores.csv", example.scores.replace("Sam Reed,166,152,171", "Carla Diaz,A,A,A"))
     expect_slip(absentee_message(17, "Carla Diaz", "Split Ends", 2))
   })
 }
 
 test "a team's own absentee is accepted, even after changing teams" with scenarios {
-  with_example(() => {
-    write_file("l/scores.csv", scores_csv.replace("Sam Reed,166,152,171", "Ken Ito,A,A,A"))
+  with_league(example, () => {
+    write_file("l/scores.csv", example.scores.replace("Sam Reed,166,152,171", "Ken Ito,A,A,A"))
     team = each("Spare Parts", "Split Ends", "")
-    write_file("l/roster.csv", roster_csv.replace("Spare Parts,Ken", "{team},Ken"))
+    write_file("l/roster.csv", example.roster.replace("Spare Parts,Ken", "{team},Ken"))
     expect run_command("l").stdout.contains("MATCH: Pin Pals 7, Spare Parts 0\n")
   })
 }
@@ -1423,7 +1324,10 @@ test "anyone may be an absentee, unless they bowled for their own team that week
   var rng = random.new(seed)
   league = drawn.whole_season(edit rng, terms)
   if league.cards.is_empty() { return }
-  with_example(() => for _ in 0..3 { expect_slip_or_report(drawn.with_absentee(edit rng, league)) })
+  with_league(
+    example,
+    () => for _ in 0..3 { expect_slip_or_report(drawn.with_absentee(edit rng, league)) },
+  )
 }
 
 fn stray_team_message(line: Int, team: Str, team_size: Int) -> Text {
@@ -1438,11 +1342,11 @@ test "a slip in a team's name on the roster is refused" with scenarios {
     ("Alley Cats", "Alley Cats\u{200f}", `Alley Cats\xe2\x80\x8f`),
     ("Işık", "IŞIK", "IŞIK"),
   )
-  with_example(() => {
+  with_league(example, () => {
     for file in LeagueFile.all {
       write_file(
         file.path,
-        file.text
+        example.text(file)
           .replace("Alley Cats", team)
           .replace("{team},Raj Patel,142", "{typed},Raj Patel,142"),
       )
@@ -1458,20 +1362,21 @@ test "a team needs a matchup or enough bowlers, once there are matchups" (terms:
   var rng = random.new(seed)
   var league = drawn.whole_season(edit rng, terms)
   if rng.chance(0.2) { league = League { ..league, fixtures: [], cards: [] } }
-  with_example(
+  with_league(
+    example,
     () => for _ in 0..6 {
       at = rng.below(league.members.size)
       if league.members.count(each => each.team == league.members[at].team) > 1 {
         league.members[at].team = "Typo {rng.below(2)}"
         expect_slip_or_report(league)
       }
-    }
+    },
   )
 }
 
 test "a league that comes close to each slip gets its report" with scenarios {
-  with_ties(() => {
-    write_file("l/rules.csv", ties_rules.cut_text("tiebreak").0)
+  with_league(ties, () => {
+    write_file("l/rules.csv", ties.rules.cut_text("tiebreak").0)
     write_file(
       "l/roster.csv",
       """
@@ -1535,14 +1440,12 @@ test "a league that comes close to each slip gets its report" with scenarios {
 }
 
 test "a direction mark that's in every file changes nothing in the report" with scenarios {
-  (sample, team) =
-    each((Sample.plain, "Alley Cats"), (Sample.plain, "Split Ends"), (Sample.byes, "Hares"))
+  (sample, team) = each((example, "Alley Cats"), (example, "Split Ends"), (byes, "Hares"))
   mark = each("\u{200f}", "\u{200e}", "\u{61c}")
-  with_example(() => {
-    for file in LeagueFile.all { write_file(file.path, file.text_in(sample)) }
+  with_league(sample, () => {
     expected = run_command("l").stdout
     for file in LeagueFile.all {
-      write_file(file.path, file.text_in(sample).replace(team, team + mark))
+      write_file(file.path, sample.text(file).replace(team, team + mark))
     }
 
     expect run_command("l") == CommandResult { stdout: expected }
