@@ -2,7 +2,10 @@
 import printf
 import random { Rng }
 import server/scenarios { CommandResult, run_command, start_command, write_file }
-import ./command/harness { with_league }
+import ./command/harness {
+  expect_refusal, expect_report, expect_scores_refusal, run_single_spaced, with_league,
+  write_league,
+}
 import ./command/sample_leagues { LeagueFile, Sample, all_samples, byes, example, ties }
 import ./drawn
 import ./model { Card, Fixture, League, Member, Terms }
@@ -79,16 +82,6 @@ test "a reader that goes away ends the tool with 141" with scenarios {
   })
 }
 
-fn write_league(league: League) {
-  for (name, text) in league.files() { write_file("l/{name}", text) }
-}
-
-// Runs the command, and leaves one space between the words of its report, as the model does.
-fn run_single_spaced(arguments: Str) -> CommandResult {
-  run = run_command(arguments)
-  CommandResult { ..run, stdout: model.single_spaced(run.stdout) }
-}
-
 test "every week's whole report matches a plain model" (terms: Terms, seed: u64) with scenarios {
   var rng = random.new(seed)
   whole = drawn.whole_season(edit rng, terms)
@@ -98,7 +91,7 @@ test "every week's whole report matches a plain model" (terms: Terms, seed: u64)
     example,
     () => for league in leagues {
       write_league(league)
-      expect run_single_spaced("l") == CommandResult { stdout: league.report(league.latest_week()) }
+      expect_report(league)
       for week in Set.of(league.cards.map(card => card.week)) {
         expect run_single_spaced("l --week {week}") == CommandResult { stdout: league.report(week) }
       }
@@ -117,12 +110,6 @@ fn printed_matches(league: League) -> List<Text> {
   }
 
   matches
-}
-
-fn expect_refusal(reason: Str) {
-  run = run_command("l")
-  expect run.exit_code == 1 and run.stdout == ""
-  expect run.stderr.starts_with("league: scores.csv") and run.stderr.contains(reason)
 }
 
 // The secretary enters matches in batches, often out of turn, and takes back a batch that's
@@ -145,7 +132,7 @@ test "adding rows to an accepted file changes no old match" (terms: Terms, seed:
       write_league(league)
       if run_command("l").exit_code != 0 {
         expect league.has_gap()
-        expect_refusal("has no scores, but week {league.latest_week()} does")
+        expect_scores_refusal("has no scores, but week {league.latest_week()} does")
         continue
       }
 
@@ -186,7 +173,7 @@ test "later weeks' matchups and new bowlers change no old match" (terms: Terms, 
   })
 }
 
-type Slip =
+type RowMistake =
   | missing_row
   | missing_team
   | repeated_row
@@ -196,13 +183,13 @@ type Slip =
   | impossible_game
   | unscheduled_week
 
-// Makes the slip at the card in position `at`, and returns a part of the message that it should
+// Makes the mistake at the card in position `at`, and returns a part of the message that it should
 // get. Returns none if that leaves a possible league, as when the latest week's bye loses all its
 // rows.
-fn make_slip(edit league: League, slip: Slip, at: Size, edit rng: Rng) -> Text? {
+fn make_mistake(edit league: League, mistake: RowMistake, at: Size, edit rng: Rng) -> Text? {
   card = copy league.cards[at]
   fixture = league.fixtures.first_where(each => each.has(card)) else panic("a card has a match")
-  match slip {
+  match mistake {
     :missing_row => {
       league.cards.remove(at)
       if not league.is_bowled(fixture) { return gap_message(league, fixture) }
@@ -250,22 +237,17 @@ fn gap_message(league: League, bye: Fixture) -> Text? {
   "week {bye.week}'s bye for {team} has no scores, but week {league.latest_week()} does"
 }
 
-test "any one slip in a league's scores is reported" (terms: Terms, seed: u64) with scenarios {
+test "any one mistake in a league's scores is reported" (terms: Terms, seed: u64) with scenarios {
   var rng = random.new(seed)
   league = drawn.part_way(edit rng, drawn.whole_season(edit rng, terms))
   if league.cards.is_empty() { return }
   with_league(
     example,
-    () => for slip in Slip.all {
+    () => for mistake in RowMistake.all {
       var mistaken = copy league
-      reason = make_slip(edit mistaken, slip, rng.below(league.cards.size), edit rng)
+      reason = make_mistake(edit mistaken, mistake, rng.below(league.cards.size), edit rng)
       write_league(mistaken)
-      if reason is some(message) {
-        expect_refusal(message)
-      } else {
-        expect run_single_spaced("l")
-          == CommandResult { stdout: mistaken.report(mistaken.latest_week()) }
-      }
+      if reason is some(message) { expect_scores_refusal(message) } else { expect_report(mistaken) }
     },
   )
 }
@@ -394,7 +376,7 @@ test "columns with other headings make no difference" (terms: Terms, seed: u64, 
       write_file("l/{name}", with_own_columns(edit rng, text, allowed_note))
     }
 
-    expect run_single_spaced("l") == CommandResult { stdout: league.report(league.latest_week()) }
+    expect_report(league)
   })
 }
 
@@ -1184,13 +1166,6 @@ test "what's bowled in a forfeited game can't break a tie" with scenarios {
   })
 }
 
-// The slip is refused, whichever week is asked for.
-fn expect_slip(message: Str) {
-  for arguments in ["l", "l --week 1", "l --week 99"] {
-    expect run_command(arguments) == CommandResult { exit_code: 1, stderr: "league: {message}\n" }
-  }
-}
-
 fn zeros_message(line: Int, team: Str, week: Int, kind: Str) -> Text {
   "scores.csv, line {line}: every score for {team} in this {kind} of week {week} is 0. "
     + "Enter A for an absence, or leave out a match that isn't bowled yet"
@@ -1207,14 +1182,14 @@ test "zeros that hold a place for next week's match are refused" with scenarios 
         3,Spare Parts,Ken Ito,0,0,0
         """,
     )
-    expect_slip(zeros_message(18, "Alley Cats", 3, "match"))
+    expect_refusal(zeros_message(18, "Alley Cats", 3, "match"))
   })
 }
 
 test "a bye whose only score is a 0 is refused" with scenarios {
   with_league(byes, () => {
     write_file("l/scores.csv", byes.scores + "3,Foxes,Cal,0,A,A\n3,Foxes,Dan,A,A,A\n")
-    expect_slip(zeros_message(14, "Foxes", 3, "bye"))
+    expect_refusal(zeros_message(14, "Foxes", 3, "bye"))
   })
 }
 
@@ -1223,17 +1198,17 @@ fn expect_slip_or_report(league: League) {
   write_league(league)
   if league.members.find_where(member => league.is_on_stray_team(member)) is some(at) {
     team = league.members[at].team else panic("the member has a team")
-    expect_slip(stray_team_message(at + 2, team, league.team_size))
+    expect_refusal(stray_team_message(at + 2, team, league.team_size))
   } else if league.cards.find_where(card => league.holds_a_place(card)) is some(at) {
     card = league.cards[at]
     kind = if card.opponent == "BYE" { "bye" } else { "match" }
-    expect_slip(zeros_message(at + 2, card.team, card.week, kind))
+    expect_refusal(zeros_message(at + 2, card.team, card.week, kind))
   } else if league.cards.find_where(card => league.borrows_absentee(card)) is some(at) {
     Card { week, bowler, .. } = league.cards[at]
     own_team = league.member(bowler).team else panic("a borrowed absentee has a team")
-    expect_slip(absentee_message(at + 2, bowler, own_team, week))
+    expect_refusal(absentee_message(at + 2, bowler, own_team, week))
   } else {
-    expect run_single_spaced("l") == CommandResult { stdout: league.report(league.latest_week()) }
+    expect_report(league)
   }
 }
 
@@ -1269,14 +1244,14 @@ fn with_ditto_marks(file: Str, lines: [Int]) -> Text {
 test "ditto marks around a week's scores are refused" with scenarios {
   with_league(example, () => {
     write_file("l/scores.csv", with_ditto_marks(example.scores, [9, 17]))
-    expect_slip(swallowed_message("scores.csv", 9))
+    expect_refusal(swallowed_message("scores.csv", 9))
   })
 }
 
 test "ditto marks around the tiebreak are refused" with scenarios {
   with_league(example, () => {
     write_file("l/rules.csv", with_ditto_marks(example.rules + "tiebreak,scratch pins", [8, 9]))
-    expect_slip(swallowed_message("rules.csv", 8))
+    expect_refusal(swallowed_message("rules.csv", 8))
   })
 }
 
@@ -1290,7 +1265,7 @@ test "ditto marks on any two lines of any file are refused" with scenarios {
           file.path,
           with_ditto_marks(example.text(file), [first, last]).replace("\n", ending),
         )
-        expect_slip(swallowed_message(file.path.trim_prefix("l/"), first))
+        expect_refusal(swallowed_message(file.path.trim_prefix("l/"), first))
       }
     },
   )
@@ -1304,7 +1279,7 @@ fn absentee_message(line: Int, who: Str, own_team: Str, week: Int) -> Text {
 test "someone who bowled for their own team that week can't be another's absentee" with scenarios {
   with_league(example, () => {
     write_file("l/scores.csv", example.scores.replace("Sam Reed,166,152,171", "Carla Diaz,A,A,A"))
-    expect_slip(absentee_message(17, "Carla Diaz", "Split Ends", 2))
+    expect_refusal(absentee_message(17, "Carla Diaz", "Split Ends", 2))
   })
 }
 
@@ -1352,7 +1327,7 @@ test "a slip in a team's name on the roster is refused" with scenarios {
       )
     }
 
-    expect_slip(stray_team_message(3, shown, 2))
+    expect_refusal(stray_team_message(3, shown, 2))
   })
 }
 
