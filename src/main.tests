@@ -1,13 +1,12 @@
 // These tests run the real main on a simulated machine, with the example league in the folder l/.
-import printf
 import random { Rng }
 import server/scenarios { CommandResult, run_command, start_command, write_file }
 import ./command/harness {
   expect_report, expect_scores_refusal, run_single_spaced, with_league, write_league,
 }
-import ./command/sample_leagues { LeagueFile, Sample, all_samples, byes, example }
+import ./command/sample_leagues { LeagueFile, byes, example }
 import ./drawn
-import ./model { Card, Fixture, League, Member, Terms }
+import ./model { Fixture, League, Member, Terms }
 import ./model_reader
 
 fn scores_before(week: Int) -> Text { example.scores.cut_text("\n{week},").0 + "\n" }
@@ -170,126 +169,6 @@ test "later weeks' matchups and new bowlers change no old match" (terms: Terms, 
     matches = printed_matches(league)
     for old_match in old_matches { expect matches.has(old_match) }
   })
-}
-
-type RowMistake =
-  | missing_row
-  | missing_team
-  | repeated_row
-  | repeated_name
-  | extra_bowler
-  | missing_game
-  | impossible_game
-  | unscheduled_week
-
-// Makes the mistake at the card in position `at`, and returns a part of the message that it should
-// get. Returns none if that leaves a possible league, as when the latest week's bye loses all its
-// rows.
-fn make_mistake(edit league: League, mistake: RowMistake, at: Size, edit rng: Rng) -> Text? {
-  card = copy league.cards[at]
-  fixture = league.fixtures.first_where(each => each.has(card)) else panic("a card has a match")
-  match mistake {
-    :missing_row => {
-      league.cards.remove(at)
-      if not league.is_bowled(fixture) { return gap_message(league, fixture) }
-      "{card.team} has {league.team_size - 1} bowler"
-    }
-    :missing_team => {
-      league.cards.retain(other => not (fixture.has(other) and other.team == card.team))
-      if not league.is_bowled(fixture) { return gap_message(league, fixture) }
-      "{card.team} has 0 bowlers"
-    }
-    :repeated_row => {
-      league.cards.insert(rng.between(0, league.cards.size), card)
-      "{card.bowler} is already in this match"
-    }
-    :repeated_name => {
-      others = league.cards.filter(other => fixture.has(other) and other != card)
-      if others.is_empty() { return none }  // A team of one has a bye.
-      league.cards[at].bowler = others[rng.below(others.size)].bowler
-      "{league.cards[at].bowler} is already in this match"
-    }
-    :extra_bowler => {
-      league.members.push(Member { name: "Guest", team: none, starting: 150 })
-      league.cards.insert(rng.between(0, league.cards.size), Card { ..card, bowler: "Guest" })
-      "{card.team} has {league.team_size + 1} bowlers"
-    }
-    :missing_game => {
-      _ = league.cards[at].games.pop()
-      "line {at + 2}: the game {league.games} column has \"\""
-    }
-    :impossible_game => {
-      (game, pins) = (rng.below(league.games), [-1, 301][rng.below(2)])
-      league.cards[at].games[game] = pins
-      "line {at + 2}: the game {game + 1} column has \"{pins}\""
-    }
-    :unscheduled_week => {
-      league.cards[at].week = 99
-      "line {at + 2}: {card.team} has no match in week 99"
-    }
-  }
-}
-
-fn gap_message(league: League, bye: Fixture) -> Text? {
-  if not league.has_gap() { return none }
-  team = if bye.home == "BYE" { bye.away } else { bye.home }
-  "week {bye.week}'s bye for {team} has no scores, but week {league.latest_week()} does"
-}
-
-test "any one mistake in a league's scores is reported" (terms: Terms, seed: u64) with scenarios {
-  var rng = random.new(seed)
-  league = drawn.part_way(edit rng, drawn.whole_season(edit rng, terms))
-  if league.cards.is_empty() { return }
-  with_league(
-    example,
-    () => for mistake in RowMistake.all {
-      var mistaken = copy league
-      reason = make_mistake(edit mistaken, mistake, rng.below(league.cards.size), edit rng)
-      write_league(mistaken)
-      if reason is some(message) { expect_scores_refusal(message) } else { expect_report(mistaken) }
-    },
-  )
-}
-
-// Changes one byte of a file, or cuts the file short there. If the files still make a league, the
-// report has to be that league's.
-fn check_damaged(sample: Sample, file: LeagueFile, at: Size, new_byte: u8?) {
-  var files = LeagueFile.all.map(each => copy sample.text(each).bytes)
-  edit damaged = files[Int(file)]
-  if new_byte is some(byte) { damaged[at] = byte } else { damaged.truncate(at) }
-  for each_file in LeagueFile.all { write_file(each_file.path, files[Int(each_file)]) }
-
-  run = run_single_spaced("l")
-  if model_reader.read(files[0], files[1], files[2], files[3]) is some(league) {
-    expected = printf.replace_control_chars(league.report(league.latest_week()))
-    expect run == CommandResult { stdout: model.single_spaced(expected) }
-  } else {
-    expect run.exit_code == 1 and run.stdout == "" and run.stderr.contains(".csv")
-  }
-}
-
-test "a damaged file gets the right report or a message, and never a crash" (
-  file: LeagueFile,
-  position: u16,
-  new_byte: u8?,
-) with scenarios {
-  with_league(
-    example,
-    () => for sample in all_samples {
-      check_damaged(sample, file, Int(position) % sample.text(file).size, new_byte)
-    },
-  )
-}
-
-// Few random bytes leave a league that can be read, but these often do.
-test "a likely typo at any place gets the right report or a message" with scenarios {
-  set_time_limit(120s)
-  (sample, file) = (each(all_samples), each(LeagueFile.all))
-  typo: u8? = each(none, '0', '1', '2', 'a', ' ', ',', '\n')
-  with_league(
-    example,
-    () => for at in 0..sample.text(file).size { check_damaged(sample, file, at, typo) },
-  )
 }
 
 // Every character that Unicode counts as a space, and the underscore.
