@@ -1,7 +1,7 @@
 // The command line and the exit codes. The other tests of the whole command are in command/.
 import server/scenarios { CommandResult, run_command, start_command, write_file }
 import ./command/harness { with_league }
-import ./command/sample_leagues { example }
+import ./command/sample_leagues { LeagueFile, example }
 
 test "a mistake in the files exits with 1, and prints no report" with scenarios {
   with_league(example, () => {
@@ -28,6 +28,16 @@ test "a missing file or a wrong option exits with 2" with scenarios {
       == CommandResult { exit_code: 2, stderr: "league: \"x/rules.csv\": no such file or folder\n" }
     expect run_command("").exit_code == 2
     expect run_command("l --week 0").exit_code == 2
+  })
+}
+
+test "the message names the file that's missing" with scenarios {
+  files = [LeagueFile.rules, :roster, :scores].map(file => (file.path, example.text(file).bytes))
+  scenarios.run(main, autostart: false, files: files, () => {
+    expect run_command("l") == CommandResult {
+      exit_code: 2,
+      stderr: "league: \"l/matchups.csv\": no such file or folder\n",
+    }
   })
 }
 

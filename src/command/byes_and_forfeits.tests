@@ -1,7 +1,7 @@
 // Byes, forfeits and targets, and the rules that a league needs for them.
 import server/scenarios { CommandResult, run_command, write_file }
-import ./harness { with_league }
-import ./sample_leagues { byes }
+import ./harness { expect_scores_refusal, with_league }
+import ./sample_leagues { byes, example }
 
 test "a team with a bye earns the points of each target that it reaches" with scenarios {
   with_league(byes, () => {
@@ -282,6 +282,14 @@ test "a team may have a bye and a match, and both teams may forfeit" with scenar
 
         """,
     }
+  })
+}
+
+test "a team with a bye and a match has to say which a row is for" with scenarios {
+  with_league(example, () => {
+    write_file("l/rules.csv", example.rules + "legal lineup,1\ntarget margin,10\n")
+    write_file("l/matchups.csv", example.matchups.replace("\n3,Al", "\n2,bye,Pin Pals\n3,Al"))
+    expect_scores_refusal("line 14: Pin Pals has a bye and 1 match in week 2")
   })
 }
 

@@ -5,7 +5,7 @@ import ../drawn
 import ../model { Terms }
 import ../model_reader
 import ./harness { expect_report, with_league }
-import ./sample_leagues { LeagueFile, byes, example }
+import ./sample_leagues { LeagueFile, Sample, byes, example }
 
 // Every character that Unicode counts as a space, and the underscore.
 const gaps = "_ \t\n\u{b}\u{c}\r\u{85}\u{a0}\u{1680}\u{2000}\u{2001}\u{2002}\u{2003}\u{2004}"
@@ -104,5 +104,96 @@ test "a direction mark that's in every file changes nothing in the report" with 
     }
 
     expect run_command("l") == CommandResult { stdout: expected }
+  })
+}
+
+test "a spreadsheet's export is read, with its byte-order marks and line endings" with scenarios {
+  typed = Sample {
+    ..example,
+    rules: example.rules.replace("absent penalty", "Absent_Penalty"),
+    scores: """
+      Week,TEAM, Bowler ,Game_1,GAME 2,game3,Game total
+      1,Alley Cats,Ann Lee,171,158,180
+      1,Alley Cats,Raj Patel,139,150,128
+      1,Pin Pals,Bob Novak,192,175,201
+      ,,,,,,
+      1,Pin Pals,ZOË MARSH,119,131,104
+      1,Split Ends,Carla Diaz,224,198,236
+      1, split ends ,"TOM OKAFOR",a,a,A,0
+      1,Spare Parts,Dee Walsh,140,122,137
+      1,Spare Parts,Ken Ito,168,190,181
+      2,Alley Cats,Ann Lee,162,177,169
+      2,Alley Cats,Raj Patel,A,155,147
+      2,Split Ends,Carla Diaz,205,217,190
+      2,Split Ends,Tom Okafor,149,163,158
+      2,Pin Pals,Bob Novak,180,204,186
+      2,Pin Pals,Zoë Marsh,127,115,133
+      2,Spare Parts,Dee Walsh,129,145,118
+      2,Spare Parts,Sam Reed,166,152,171
+
+      """,
+  }
+
+  with_league(typed, () => {
+    for file in LeagueFile.all {
+      write_file(file.path, "\u{feff}" + typed.text(file).replace("\n", "\r\n"))
+    }
+
+    expect run_command("l -w 1") == CommandResult {
+      stdout: """
+        WEEK 1
+        Handicap: 90% of 210. Absent (a): average less 10. Points: 2 a game, 1 a series.
+
+        STANDINGS
+        Place  Team         Won  Lost  Pins
+        1      Alley Cats     6     1  1229
+        2      Split Ends     5     2  1240
+        3      Spare Parts    2     5  1235
+        4      Pin Pals       1     6  1222
+
+        MATCH: Alley Cats 6, Pin Pals 1
+        Alley Cats   Avg  Hcp  Game 1  Game 2  Game 3  Series
+          Ann Lee    165   40     171     158     180     509
+          Raj Patel  142   61     139     150     128     417
+          Handicap                101     101     101     303
+          Total                   411     409     409    1229
+          Points                    1       2       2       1
+
+        Pin Pals     Avg  Hcp  Game 1  Game 2  Game 3  Series
+          Bob Novak  188   19     192     175     201     568
+          Zoë Marsh  120   81     119     131     104     354
+          Handicap                100     100     100     300
+          Total                   411     406     405    1222
+          Points                    1       0       0       0
+
+        MATCH: Split Ends 5, Spare Parts 2
+        Split Ends    Avg  Hcp  Game 1  Game 2  Game 3  Series
+          Carla Diaz  214    0     224     198     236     658
+          Tom Okafor  151   53    a141    a141    a141     423
+          Handicap                  53      53      53     159
+          Total                    418     392     430    1240
+          Points                     2       0       2       1
+
+        Spare Parts   Avg  Hcp  Game 1  Game 2  Game 3  Series
+          Dee Walsh   133   69     140     122     137     399
+          Ken Ito     176   30     168     190     181     539
+          Handicap                  99      99      99     297
+          Total                    407     411     417    1235
+          Points                     0       2       0       0
+
+        AVERAGES AND HANDICAPS FOR THE NEXT WEEK
+        Team         Bowler      Games  Pins  Avg  Hcp
+        Alley Cats   Ann Lee         3   509  169   36
+        Alley Cats   Raj Patel       3   417  139   63
+        Pin Pals     Bob Novak       3   568  189   18
+        Pin Pals     Zoë Marsh       3   354  118   82
+        Split Ends   Carla Diaz      3   658  219    0
+        Split Ends   Tom Okafor      0     0  151   53
+        Spare Parts  Dee Walsh       3   399  133   69
+        Spare Parts  Ken Ito         3   539  179   27
+        (sub)        Sam Reed        0     0  160   45
+
+        """,
+    }
   })
 }

@@ -1,9 +1,9 @@
 // Rows of the scores that are missing, repeated or impossible.
 import random { Rng }
-import server/scenarios
+import server/scenarios { write_file }
 import ../drawn
 import ../model { Card, Fixture, League, Member, Terms }
-import ./harness { expect_report, expect_scores_refusal, with_league, write_league }
+import ./harness { expect_refusal, expect_report, expect_scores_refusal, with_league, write_league }
 import ./sample_leagues { example }
 
 type RowMistake =
@@ -83,4 +83,50 @@ test "any one mistake in a league's scores is reported" (terms: Terms, seed: u64
       if reason is some(message) { expect_scores_refusal(message) } else { expect_report(mistaken) }
     },
   )
+}
+
+test "a repeated bowler is reported before zeros on an earlier line" with scenarios {
+  with_league(example, () => {
+    scores = example.scores.replace("171,158,180", "0,0,0").replace("139,150,128", "0,0,0")
+    write_file("l/scores.csv", scores.replace("Sam Reed", "Bob Novak"))
+    expect_refusal("scores.csv, line 17: Bob Novak is already in this match")
+  })
+}
+
+// Each mistake is added to those before it, and is further down the file or the schedule.
+test "of several mistakes in the scores, the kind decides which is reported" with scenarios {
+  with_league(example, () => {
+    var scores = example.scores.replace("Tom Okafor,A,A,A", "Ann Lee,A,A,A")
+    write_file("l/scores.csv", scores)
+    expect_scores_refusal("line 7: Ann Lee bowled for their own team")
+
+    scores = scores.replace("180,204,186", "0,0,0").replace("127,115,133", "0,0,0")
+    write_file("l/scores.csv", scores)
+    expect_scores_refusal("line 14: every score for Pin Pals")
+
+    scores += "3,Pin Pals,Bob Novak,1,1,1\n"
+    write_file("l/scores.csv", scores)
+    expect_scores_refusal("Pin Pals has 1 bowler in week 3's match")
+
+    scores += "3,Split Ends,Bob Novak,1,1,1\n"
+    write_file("l/scores.csv", scores)
+    expect_scores_refusal("line 19: Bob Novak is already in this match")
+
+    write_file("l/scores.csv", scores + "3,Split Ends,Tom Okafor,1,1,301\n")
+    expect_scores_refusal("line 20: the game 3 column has")
+  })
+}
+
+test "of a short team and a gap, the one whose matchup is listed first is reported" with scenarios {
+  with_league(example, () => {
+    write_file("l/scores.csv", example.scores + "4,Pin Pals,Bob Novak,1,1,1\n")
+    write_file("l/matchups.csv", example.matchups + "4,Pin Pals,Alley Cats\n")
+    expect_scores_refusal("week 3's match of Alley Cats and Spare Parts has no scores")
+
+    write_file(
+      "l/matchups.csv",
+      example.matchups.replace("\n3,Al", "\n4,Pin Pals,Alley Cats\n3,Al"),
+    )
+    expect_scores_refusal("Pin Pals has 1 bowler in week 4's match")
+  })
 }

@@ -108,6 +108,18 @@ test "a team's own absentee is accepted, even after changing teams" with scenari
   })
 }
 
+test "an absentee who bowled that week for the team that they've since joined is refused"
+    with scenarios {
+  with_league(example, () => {
+    write_file("l/roster.csv", example.roster.replace("Spare Parts,Ken", "Split Ends,Ken"))
+    scores = example.scores
+      .replace("Tom Okafor,149", "Ken Ito,149")
+      .replace("Sam Reed,166,152,171", "Ken Ito,A,A,A")
+    write_file("l/scores.csv", scores)
+    expect_refusal(absentee_message(17, "Ken Ito", "Split Ends", 2))
+  })
+}
+
 test "anyone may be an absentee, unless they bowled for their own team that week" (
   terms: Terms,
   seed: u64,
