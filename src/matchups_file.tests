@@ -1,12 +1,12 @@
 import ./samples { forfeit_rules, small_roster_file, usual_rules }
+import ./sheet { problem_from }
 
 fn matchups(rows: Str, rules: Rules = usual_rules) -> List<Matchup> {
   read("week,team,opponent\n{rows}", roster_file.read(small_roster_file, rules))
 }
 
 fn problem_with(rows: Str, rules: Rules = usual_rules) -> Text {
-  _ = matchups(rows, rules) catch e { return e.describe() }
-  "no problem"
+  problem_from(() => matchups(rows, rules))
 }
 
 test "a team may have two opponents in a week" {

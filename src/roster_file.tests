@@ -1,8 +1,8 @@
 import ./samples { forfeit_rules, small_roster_file, usual_rules }
+import ./sheet { problem_from }
 
 fn problem_with(extra_row: Str, rules: Rules = usual_rules) -> Text {
-  _ = read("{small_roster_file}\n{extra_row}", rules) catch e { return e.describe() }
-  "no problem"
+  problem_from(() => read("{small_roster_file}\n{extra_row}", rules))
 }
 
 test "a team keeps its first spelling, and its bowlers needn't be listed together" {

@@ -1,8 +1,8 @@
 import ./samples { usual_rules, usual_rules_file }
+import ./sheet { problem_from }
 
 fn problem_after(right: Str, wrong: Str) -> Text {
-  _ = read(usual_rules_file.replace(right, wrong)) catch e { return e.describe() }
-  "no problem"
+  problem_from(() => read(usual_rules_file.replace(right, wrong)))
 }
 
 test "each rule is read" { expect read(usual_rules_file) == usual_rules }

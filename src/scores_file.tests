@@ -1,5 +1,6 @@
 import ./samples { forfeit_rules, small_roster_file, usual_rules }
 import ./season { Lineup }
+import ./sheet { problem_from }
 
 const schedule = "week,team,opponent\n1,Aces,Bears\n2,Aces,Cats\n2,Bears,Aces\n3,Bears,Cats\n"
 const headings = "week,team,bowler,game 1,game 2,game 3,opponent\n"
@@ -11,8 +12,7 @@ fn matches_in(text: Str, rules: Rules = usual_rules) -> List<Match> {
 }
 
 fn problem_in(text: Str, rules: Rules = usual_rules) -> Text {
-  _ = matches_in(text, rules) catch e { return e.describe() }
-  "no problem"
+  problem_from(() => matches_in(text, rules))
 }
 
 fn problem_with(rows: Str) -> Text { problem_in(headings + rows) }
@@ -160,10 +160,7 @@ fn with_byes(rows: Str) -> List<Match> {
   read(headings + rows, forfeit_rules, roster, matchups_file.read(matchups, roster))
 }
 
-fn problem_with_byes(rows: Str) -> Text {
-  _ = with_byes(rows) catch e { return e.describe() }
-  "no problem"
-}
+fn problem_with_byes(rows: Str) -> Text { problem_from(() => with_byes(rows)) }
 
 test "a bye's rows name BYE only if they have to, and a bowler may be in two teams' byes" {
   opponent = each("", "BYE")

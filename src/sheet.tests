@@ -1,10 +1,13 @@
-fn problem_with(text: Str) -> Text {
-  _ = read("a.csv", text, ["game 1"], key => key == "name").rows
-      .map(row => row.score("game 1")) catch e {
-    return e.describe()
-  }
-
+// Describes the problem that `attempt` fails with. Each file's tests use this.
+pub fn problem_from<T>(attempt: fn() -> T fails Problem) -> Text {
+  _ = attempt() catch e { return e.describe() }
   "no problem"
+}
+
+fn problem_with(text: Str) -> Text {
+  problem_from(
+    () => read("a.csv", text, ["game 1"], key => key == "name").rows.map(row => row.score("game 1"))
+  )
 }
 
 test "a spreadsheet's export is read, however its headings are typed" {
