@@ -146,10 +146,18 @@ pub fn part_way(edit rng: Rng, league: League) -> League {
   )
 }
 
+// 90% of 200, with 2 points for each game and 1 for the series.
+const usual_terms = Terms {
+  base: 200,
+  percent: 9000,
+  penalty: 10,
+  game_points: 200,
+  series_points: 100,
+}
+
 test "the drawn leagues often have each case that the report treats differently" {
-  terms = Terms { base: 200, percent: 9000, penalty: 10, game_points: 200, series_points: 100 }
   var rng = random.new(1)
-  leagues = List.filled_by(100, _ => part_way(edit rng, whole_season(edit rng, terms)))
+  leagues = List.filled_by(100, _ => part_way(edit rng, whole_season(edit rng, usual_terms)))
   for matches_in_a_week in 0..=2 {
     expect 20 <= leagues.count(
       league => league.cards.any(
@@ -177,10 +185,9 @@ test "the drawn leagues often have each case that the report treats differently"
 }
 
 test "the drawn leagues often have forfeits, targets and byes, and often have no rules for them" {
-  terms = Terms { base: 200, percent: 9000, penalty: 10, game_points: 200, series_points: 100 }
   var rng = random.new(1)
   reports = List.filled_by(100, _ => {
-    league = whole_season(edit rng, terms)
+    league = whole_season(edit rng, usual_terms)
     league.report(league.latest_week())
   })
 
@@ -199,18 +206,16 @@ fn ranking(league: League) -> List<Text> {
 }
 
 test "scratch pins often change the order of a drawn league" {
-  terms = Terms { base: 200, percent: 9000, penalty: 10, game_points: 200, series_points: 100 }
   var rng = random.new(1)
-  leagues = List.filled_by(300, _ => part_way(edit rng, whole_season(edit rng, terms)))
+  leagues = List.filled_by(300, _ => part_way(edit rng, whole_season(edit rng, usual_terms)))
   expect 10
     <= leagues.count(league => ranking(league) != ranking(League { ..league, by_scratch: true }))
 }
 
 test "a drawn absentee or low score is often a slip, and often isn't" {
-  terms = Terms { base: 200, percent: 9000, penalty: 10, game_points: 200, series_points: 100 }
   var rng = random.new(1)
   leagues = List
-    .filled_by(100, _ => whole_season(edit rng, terms))
+    .filled_by(100, _ => whole_season(edit rng, usual_terms))
     .filter(each => not each.cards.is_empty())
   for changed in [
     leagues.map(league => with_low_scores(edit rng, league)),
