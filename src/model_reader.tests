@@ -77,12 +77,19 @@ fn spelling(names: [Text], cell: Str?) -> Text? {
   names.first_where(name => name_key(name) == wanted)
 }
 
+const rule_keys = [
+  "base", "percentage", "absentpenalty", "gamepoints", "seriespoints", "gamespermatch",
+  "bowlersperteam", "legallineup", "targetmargin", "tiebreak",
+]
+
 fn read_rules(file: [u8]) -> League? {
-  rows = (try read_table(file, ["rule", "value"])).rows
   var values = Cells()
-  for row in rows { values[key(try row.get("rule"))] = try row.get("value") }
-  other_rules = if values.has("tiebreak") { rows.size - 1 } else { rows.size }
-  if other_rules != 7 and other_rules != 9 { return none }
+  for row in (try read_table(file, ["rule", "value"])).rows {
+    rule = key(try row.get("rule"))
+    (is_unknown, is_repeated) = (not rule_keys.has(rule), values.has(rule))
+    if is_unknown or is_repeated { return none }
+    values[rule] = try row.get("value")
+  }
 
   terms = Terms {
     base: try number(values.get("base"), 0, 300),
@@ -95,7 +102,7 @@ fn read_rules(file: [u8]) -> League? {
   games = try number(values.get("gamespermatch"), 1)
   team_size = try number(values.get("bowlersperteam"), 1)
   var forfeits: Forfeits? = none
-  if other_rules == 9 {
+  if values.has("legallineup") or values.has("targetmargin") {
     forfeits = Forfeits {
       legal_lineup: try number(values.get("legallineup"), 1, team_size),
       margin: try number(values.get("targetmargin"), 0, 300),
