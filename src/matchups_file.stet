@@ -21,6 +21,32 @@ pub fn Matchup.is_for(self, played: Match) -> Bool {
   played.week == @week and played.home.team == @home and played.away?.team == @away
 }
 
+// Each team's opponents, by week and team. An opponent of none is a bye.
+pub type Schedule { pub readonly opponents: Map<(Week, Size), List<Size?>> = Map() }
+
+pub fn Schedule.new(matchups: [Matchup]) -> Schedule {
+  claim every key, opponents in result.opponents {
+    every opponent in opponents {
+      any matchup in matchups {
+        matchup.week == key.0
+          and ((matchup.home == key.1 and matchup.away == opponent)
+            or (matchup.away == key.1 and matchup.home == opponent))
+      }
+    }
+  }
+
+  var schedule = Schedule {}
+  for matchup in matchups {
+    Matchup { week, home, away } = matchup
+    schedule.opponents.get_or_insert((week, home), []).push(away)
+    if away is some(team) {
+      schedule.opponents.get_or_insert((week, team), []).push(home)
+    }
+  }
+
+  schedule
+}
+
 // The season has matchups, but none for this team, which also has too few bowlers to bowl one.
 pub spec fn is_stray(team: Int, roster: Roster, rules: Rules, matchups: [Matchup]) -> Bool {
   not matchups.is_empty()

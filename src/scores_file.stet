@@ -2,7 +2,7 @@
 // counts for, so moving a bowler to another team can't change an old match.
 import ./bowler { Game, Week }
 import ./league_rules { Rules }
-import ./matchups_file { Matchup }
+import ./matchups_file { Matchup, Schedule }
 import ./roster_file { Roster }
 import ./score_rows { Mistake, ScoreRow, are_matches_of, is_acceptable, is_scheduled }
 import ./score_slips { bowled_or_stayed_home, has_slip }
@@ -10,9 +10,6 @@ import ./season { Line, Match, away_lines }
 import ./sheet { Problem, Row, Sheet }
 
 pub const name = "scores.csv"
-
-// By week and team. An opponent of none is a bye.
-type Schedule { opponents: Map<(Week, Size), List<Size?>> = Map() }
 
 // Returns the matches that have been bowled, in the order of `matchups`.
 pub fn read(text: Str, rules: Rules, roster: Roster, matchups: [Matchup]) -> List<Match> {
@@ -73,7 +70,7 @@ fn read_rows(text: Str, rules: Rules, roster: Roster, matchups: [Matchup]) -> Li
     line = Line { bowler: roster.bowler_in(row), games }
     week = row.count("week")
     team = roster.team_in(row, "team")
-    opponent = schedule.opponent_in(row, roster, week, team)
+    opponent = opponent_in(row, schedule, roster, week, team)
     ScoreRow { line_number: row.line, week, team, opponent, line }
   })
 }
@@ -146,32 +143,9 @@ fn game_in(row: Row, heading: Str) -> Game {
   )
 }
 
-fn Schedule.new(matchups: [Matchup]) -> Schedule {
-  claim every key, opponents in result.opponents {
-    every opponent in opponents {
-      any matchup in matchups {
-        matchup.week == key.0
-          and ((matchup.home == key.1 and matchup.away == opponent)
-            or (matchup.away == key.1 and matchup.home == opponent))
-      }
-    }
-  }
-
-  var schedule = Schedule {}
-  for matchup in matchups {
-    Matchup { week, home, away } = matchup
-    schedule.opponents.get_or_insert((week, home), []).push(away)
-    if away is some(team) {
-      schedule.opponents.get_or_insert((week, team), []).push(home)
-    }
-  }
-
-  schedule
-}
-
 // Returns the opponent of the match that a row belongs to, or none for a bye.
-fn Schedule.opponent_in(self, row: Row, roster: Roster, week: Week, team: Size) -> Size? {
-  opponents = @opponents.get((week, team)) else fail row.problem(
+fn opponent_in(row: Row, schedule: Schedule, roster: Roster, week: Week, team: Size) -> Size? {
+  opponents = schedule.opponents.get((week, team)) else fail row.problem(
     "{roster.teams[team]} has no match in week {week} in {matchups_file.name}"
   )
   if row.get("opponent") is none {
