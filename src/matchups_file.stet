@@ -2,7 +2,7 @@
 // when one was postponed.
 import ./bowler { Week }
 import ./league_rules { Rules }
-import ./roster_file { Roster, is_bye }
+import ./roster_file { Roster, no_such_team }
 import ./rules_file
 import ./season { Match }
 import ./sheet { Row }
@@ -140,13 +140,13 @@ fn matchup_in(row: Row, roster: Roster) -> Matchup {
 
 // Returns none for a bye.
 fn side_in(row: Row, heading: Str, roster: Roster) -> Size? {
-  if not roster.has_byes
-      and is_bye(row.text(heading))
-      and not roster.teams.any(team => is_bye(team)) {
-    fail row.problem(
+  side = row.text(heading)
+  match roster.meaning_of(side) {
+    :team(team) => team
+    :bye => none
+    :bye_without_rules => fail row.problem(
       "a bye needs the rules \"legal lineup\" and \"target margin\" in {rules_file.name}"
     )
+    :unknown => fail no_such_team(row, side)
   }
-
-  roster.team_or_bye_in(row, heading)
 }

@@ -7,7 +7,7 @@ import ./sheet { Problem, Row }
 pub const name = "roster.csv"
 
 pub type Roster {
-  pub readonly has_byes: Bool,  // if not, BYE is a name like any other
+  has_byes: Bool,
   pub readonly teams: List<Text> = [],
   pub readonly bowlers: List<Bowler> = [],
   first_lines: List<Int> = [],  // for each team, the line of its first bowler
@@ -17,7 +17,19 @@ pub type Roster {
   // A season has to start with no games.
   claim every member in @bowlers { member.history.is_empty() }
 
-pub fn is_bye(team: Str) -> Bool { name_key(team) == name_key("BYE") }
+// What a name in a team or opponent column stands for.
+pub type Meaning =
+  | team(Size)
+  | bye
+  | bye_without_rules  // BYE, in a league that has neither byes nor a team of that name
+  | unknown
+
+// In a league that has byes, BYE stands for one. In any other, a team may have that name.
+pub fn Roster.meaning_of(self, team_name: Str) -> Meaning {
+  key = name_key(team_name)
+  if @team_positions.get(key) is some(team) { return :team(team) }
+  if key != name_key("BYE") { :unknown } else if @has_byes { :bye } else { :bye_without_rules }
+}
 
 pub fn read(text: Str, rules: Rules) -> Roster {
   var roster = Roster { has_byes: rules.forfeits is not none }
@@ -31,30 +43,26 @@ fn Roster.add(edit self, row: Row) {
     fail row.problem("{bowler_name} is listed twice, and each bowler needs a name of their own")
   }
 
-  if @has_byes and row.get("team") is some(team_name) and is_bye(team_name) {
-    fail row.problem(
-      "a team can't be called \"{team_name}\", which stands for a bye in this league"
-    )
-  }
-
-  team: Size? = if row.get("team") is some(team_name) {
-    @add_team(team_name, row.line)
-  } else {
-    none
-  }
-
+  team: Size? = if row.get("team") is some(team_name) { @add_team(team_name, row) } else { none }
   @bowler_positions[name_key(bowler_name)] = @bowlers.size
   @bowlers.push(Bowler { name: bowler_name, team, starting_average: row.score("starting average") })
 }
 
 // Returns the team's position, whether or not it's new.
-fn Roster.add_team(edit self, team: Str, line: Int) -> Size {
-  if @team_positions.get(name_key(team)) is some(position) { return position }
-  position = @teams.size
-  @team_positions[name_key(team)] = position
-  @teams.push(team)
-  @first_lines.push(line)
-  position
+fn Roster.add_team(edit self, team_name: Str, row: Row) -> Size {
+  match @meaning_of(team_name) {
+    :team(team) => team
+    :bye => fail row.problem(
+      "a team can't be called \"{team_name}\", which stands for a bye in this league"
+    )
+    :bye_without_rules | :unknown => {
+      team = @teams.size
+      @team_positions[name_key(team_name)] = team
+      @teams.push(team_name)
+      @first_lines.push(row.line)
+      team
+    }
+  }
 }
 
 // How many bowlers each team has.
@@ -77,13 +85,13 @@ pub fn Roster.team_problem(self, team: Size, message: Str) -> Problem {
 
 // Returns the position of the team that's named in this column.
 pub fn Roster.team_in(self, row: Row, heading: Str) -> Size {
-  team = row.text(heading)
-  @team_positions.get(name_key(team)) else fail row.problem("{name} has no team called \"{team}\"")
+  team_name = row.text(heading)
+  :team(team) = @meaning_of(team_name) else fail no_such_team(row, team_name)
+  team
 }
 
-// The same, or none for a bye.
-pub fn Roster.team_or_bye_in(self, row: Row, heading: Str) -> Size? {
-  if @has_byes and is_bye(row.text(heading)) { none } else { @team_in(row, heading) }
+pub fn no_such_team(row: Row, team_name: Str) -> Problem {
+  row.problem("{name} has no team called \"{team_name}\"")
 }
 
 pub fn Roster.bowler_in(self, row: Row) -> Size {

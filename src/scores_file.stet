@@ -3,7 +3,7 @@
 import ./bowler { Game, Week }
 import ./league_rules { Rules }
 import ./matchups_file { Matchup, Schedule }
-import ./roster_file { Roster }
+import ./roster_file { Roster, no_such_team }
 import ./score_rows { Mistake, ScoreRow, are_matches_of, is_acceptable, is_scheduled }
 import ./score_slips { bowled_or_stayed_home, has_slip }
 import ./season { Line, Match, away_lines }
@@ -148,7 +148,7 @@ fn opponent_in(row: Row, schedule: Schedule, roster: Roster, week: Week, team: S
   opponents = schedule.opponents.get((week, team)) else fail row.problem(
     "{roster.teams[team]} has no match in week {week} in {matchups_file.name}"
   )
-  if row.get("opponent") is none {
+  named = row.get("opponent") else {
     if opponents.size == 1 { return opponents[0] }
     if opponents.has(none) {
       fail row.problem(
@@ -163,11 +163,12 @@ fn opponent_in(row: Row, schedule: Schedule, roster: Roster, week: Week, team: S
     )
   }
 
-  opponent = roster.team_or_bye_in(row, "opponent")
-  if not opponents.has(opponent) {
-    other = opponent else fail row.problem("{roster.teams[team]} has no bye in week {week}")
-    fail row.problem("{roster.teams[team]} doesn't play {roster.teams[other]} in week {week}")
+  match roster.meaning_of(named) {
+    :team(other) if opponents.has(other) => other
+    :team(other) =>
+      fail row.problem("{roster.teams[team]} doesn't play {roster.teams[other]} in week {week}")
+    :bye if opponents.has(none) => none
+    :bye => fail row.problem("{roster.teams[team]} has no bye in week {week}")
+    :bye_without_rules | :unknown => fail no_such_team(row, named)
   }
-
-  opponent
 }
