@@ -29,8 +29,11 @@ fn columns(rows: [List<Text>], text_columns: Size) -> Text {
   unicode.format_table(rows, alignments)
 }
 
-// A table leaves out invisible direction marks, and replaces what's unsafe to print.
-fn as_in_a_table(name: Str) -> Text { columns([[name]], 1).trim_suffix("\n") }
+// The name as a table shows it, which leaves out invisible direction marks, and replaces what's
+// unsafe to print.
+fn team_name(league: Season, team: Size) -> Text {
+  columns([[league.teams[team]]], 1).trim_suffix("\n")
+}
 
 fn rules_summary(rules: Rules) -> Text {
   var text = "Handicap: {short(rules.percentage)}% of {rules.base}. "
@@ -76,20 +79,32 @@ fn match_section(league: Season, matchup: Matchup) -> Text {
       and scored.away?.team == matchup.away
   }
 
-  home_name = as_in_a_table(league.teams[matchup.home])
-  away_name = matchup.away.map(team => as_in_a_table(league.teams[team]))
-  played = league.matches.first_where(each => matchup.is_for(each)) else {
-    opponent = away_name else return "BYE: {home_name}, no scores yet\n"
-    return "MATCH: {home_name} v {opponent}, no scores yet\n"
+  match league.matches.first_where(each => matchup.is_for(each)) {
+    some(played) => section_with_scores(league, played)
+    none => section_without_scores(league, matchup)
   }
+}
 
+fn section_with_scores(league: Season, played: Match) -> Text {
   (home, away) = league.outcomes(played)
+  home_result = "{team_name(league, played.home.team)} {short(home.points())}"
   home_rows = lineup_rows(league, played.week, played.home, home)
-  (some(opponent), some(lineup)) = (away_name, played.away)
-    else return "BYE: {home_name} {short(home.points())}\n" + columns(home_rows, 1)
+  match played.away {
+    some(lineup) => {
+      away_result = "{team_name(league, lineup.team)} {short(away.points())}"
+      away_rows = lineup_rows(league, played.week, lineup, away)
+      "MATCH: {home_result}, {away_result}\n" + columns(home_rows + [[]] + away_rows, 1)
+    }
+    none => "BYE: {home_result}\n" + columns(home_rows, 1)
+  }
+}
 
-  "MATCH: {home_name} {short(home.points())}, {opponent} {short(away.points())}\n"
-    + columns(home_rows + [[]] + lineup_rows(league, played.week, lineup, away), 1)
+fn section_without_scores(league: Season, matchup: Matchup) -> Text {
+  home = team_name(league, matchup.home)
+  match matchup.away {
+    some(away) => "MATCH: {home} v {team_name(league, away)}, no scores yet\n"
+    none => "BYE: {home}, no scores yet\n"
+  }
 }
 
 fn lineup_rows(league: Season, week: Week, lineup: Lineup, outcome: Outcome) -> List<List<Text>> {
