@@ -15,6 +15,7 @@ pub data Standing {
 // `rows` has the leader first, and `unearned` is the points that nobody won.
 pub data Standings { rows: List<Standing>, unearned: Points }
 
+// This decides both the order of the standings and their places.
 pub fn Standing.is_ahead_of(self, other: Standing, tiebreak: Tiebreak) -> Bool {
   match tiebreak {
     :pins => (@won, @pins) > (other.won, other.pins)
@@ -56,11 +57,8 @@ fn rank(team_count: Size, results: [Standing], tiebreak: Tiebreak) -> List<Stand
     row.scratch_pins += each.scratch_pins
   }
 
-  match tiebreak {
-    :pins => rows.sort_by(row => (-row.won, -row.pins))
-    :scratch_pins => rows.sort_by(row => (-row.won, -row.scratch_pins, -row.pins))
-  }
-
+  // The sort is stable, so teams that share a place stay in the roster's order.
+  rows.sort_with((one, other) => one.is_ahead_of(other, tiebreak))
   rows
 }
 
