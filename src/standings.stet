@@ -72,6 +72,10 @@ fn one_match(team: Size, outcome: Outcome) -> Standing {
   }
 }
 
+// The home team lost all that was at stake and that it didn't win. Whatever part of that the away
+// team didn't win either went to nobody. In a bye, the away side wins nothing.
+fn unearned_points(home: Outcome, away: Outcome) -> Points { home.points_lost() - away.points() }
+
 // The spec's terms, for claims: what one side of a match takes from the other, in the units of
 // Points, and its pins.
 spec fn points_taken(season: Season, week: Int, side: Lineup?, other: Lineup?) -> Int {
@@ -231,7 +235,7 @@ pub fn standings_after(season: Season, week: Int) -> Standings {
     (home, away) = season.outcomes(played)
     results.push(one_match(played.home.team, home))
     if played.away is some(lineup) { results.push(one_match(lineup.team, away)) }
-    unearned += home.points_lost() - away.points()
+    unearned += unearned_points(home, away)
   }
 
   Standings { rows: rank(season.teams.size, results, season.rules.tiebreak), unearned }
