@@ -91,17 +91,23 @@ proof fn a_scheduled_row_counts(
   prove lines_of(rows, row.week, row.team, row.opponent).has(row.line)
 }
 
-// By week, team and opponent.
-type Lineups { lines: Map<(Week, Size, Size?), List<Line>> = Map() }
+// The rows of one team in one match or bye all have the same key.
+pub data LineupKey { week: Week, team: Size, opponent: Size? }
+
+pub fn ScoreRow.lineup_key(self) -> LineupKey {
+  LineupKey { week: @week, team: @team, opponent: @opponent }
+}
+
+type Lineups { lines: Map<LineupKey, List<Line>> = Map() }
 
 spec fn Lineups.holds(self, rows: [ScoreRow]) -> Bool {
-  every key: (Week, Size, Size?) {
-    (@lines.get(key) else []) == lines_of(rows, key.0, key.1, key.2)
+  every key: LineupKey {
+    (@lines.get(key) else []) == lines_of(rows, key.week, key.team, key.opponent)
   }
 }
 
 fn Lineups.get(self, week: Week, team: Size, opponent: Size?) -> Lineup {
-  Lineup { team, lines: @lines.get((week, team, opponent)) else [] }
+  Lineup { team, lines: @lines.get(LineupKey { week, team, opponent }) else [] }
 }
 
 fn Lineups.of(rows: [ScoreRow]) -> Lineups {
@@ -117,7 +123,7 @@ fn Lineups.of(rows: [ScoreRow]) -> Lineups {
     var so_far = lineups.get(week, team, opponent).lines
     if opponent is some(other) { so_far += lineups.get(week, other, team).lines }
     if so_far.any(other => other.bowler == line.bowler) { fail Mistake.repeated(row) }
-    lineups.lines.get_or_insert((week, team, opponent), []).push(line)
+    lineups.lines.get_or_insert(row.lineup_key(), []).push(line)
   }
 
   lineups

@@ -1,6 +1,6 @@
 // Finds rows of the scores that fit their matches, but can't be what happened at the lanes.
 import ./bowler { Bowler, Week }
-import ./score_rows { ScoreRow, lines_of }
+import ./score_rows { LineupKey, ScoreRow, lines_of }
 import ./season { Line }
 
 // The spec's terms, for claims.
@@ -67,19 +67,17 @@ pub fn first_placeholder(rows: [ScoreRow]) -> ScoreRow? {
   }
 
   with_pins = lineups_with_pins(rows)
-  rows.first_where(row => has_score(row) and not with_pins.has((row.week, row.team, row.opponent)))
+  rows.first_where(row => has_score(row) and not with_pins.has(row.lineup_key()))
 }
 
-// By week, team and opponent.
-fn lineups_with_pins(rows: [ScoreRow]) -> Set<(Week, Size, Size?)> {
-  claim every key: (Week, Size, Size?) {
-    result.has(key)
-      == any row in rows { key == (row.week, row.team, row.opponent) and has_pins(row) }
+fn lineups_with_pins(rows: [ScoreRow]) -> Set<LineupKey> {
+  claim every key: LineupKey {
+    result.has(key) == any row in rows { key == row.lineup_key() and has_pins(row) }
   }
 
-  var lineups = Set<(Week, Size, Size?)>()
+  var lineups = Set<LineupKey>()
   for row in rows {
-    if has_pins(row) { lineups.add((row.week, row.team, row.opponent)) }
+    if has_pins(row) { lineups.add(row.lineup_key()) }
   }
 
   lineups
