@@ -22,10 +22,10 @@ pub proof fn added_rows_change_no_old_match(
 ) {
   require adds_to(old_rows, new_rows), season.start_alike(before, after)
 
-  // This is what `gather` claims of the rows that it accepts, and the matches that it returns.
-  require is_acceptable(old_rows, before.rules, matchups),
+  // `gather` claims all this of the rows that it accepts, and the matches that it returns.
+  require fills_its_matches(old_rows, before.rules, matchups),
     are_matches_of(before.matches, old_rows, matchups)
-  require is_acceptable(new_rows, after.rules, matchups),
+  require fills_its_matches(new_rows, after.rules, matchups),
     are_matches_of(after.matches, new_rows, matchups)
   require before.matches.has(played)
 

@@ -1,8 +1,8 @@
-// Gathers the rows of the scores into matches, and refuses any that are missing, repeated or out of
-// turn.
-part added_rows
+// Gathers the rows of the scores into matches. It refuses rows that are missing, repeated or out of
+// turn, and the slips that score_slips.stet finds.
+part added_rows, score_slips
 
-import ./bowler { Week }
+import ./bowler { Bowler, Week }
 import ./league_rules { Rules }
 import ./matchups_file { Matchup }
 import ./season { Line, Lineup, Match, Season, away_lines }
@@ -10,10 +10,15 @@ import ./season { Line, Lineup, Match, Season, away_lines }
 // A bye's rows have no opponent.
 pub data ScoreRow { line_number: Int, week: Week, team: Size, opponent: Size?, line: Line }
 
-pub type Mistake = repeated(ScoreRow) | wrong_size(Matchup, Lineup) | gap(Matchup, latest_week: Int)
+pub type Mistake =
+  | repeated(ScoreRow)
+  | wrong_size(Matchup, Lineup)
+  | gap(Matchup, latest_week: Int)
+  | placeholder(ScoreRow)
+  | borrowed_absentee(ScoreRow, own_team: Size)
 
 // The spec's terms, for claims.
-pub spec fn lines_of(rows: [ScoreRow], week: Int, team: Size?, opponent: Size?) -> [Line] {
+spec fn lines_of(rows: [ScoreRow], week: Int, team: Size?, opponent: Size?) -> [Line] {
   rows
     .filter(row => row.week == week and row.team == team and row.opponent == opponent)
     .map(row => row.line)
@@ -48,8 +53,17 @@ spec fn is_in_order(rows: [ScoreRow], rules: Rules, matchup: Matchup) -> Bool {
   }
 }
 
-pub spec fn is_acceptable(rows: [ScoreRow], rules: Rules, matchups: [Matchup]) -> Bool {
+spec fn fills_its_matches(rows: [ScoreRow], rules: Rules, matchups: [Matchup]) -> Bool {
   not has_repeat(rows) and every matchup in matchups { is_in_order(rows, rules, matchup) }
+}
+
+pub spec fn is_acceptable(
+  rows: [ScoreRow],
+  rules: Rules,
+  bowlers: [Bowler],
+  matchups: [Matchup],
+) -> Bool {
+  fills_its_matches(rows, rules, matchups) and not has_slip(rows, bowlers)
 }
 
 spec fn matchup_of(played: Match) -> Matchup {
@@ -92,9 +106,9 @@ proof fn a_scheduled_row_counts(
 }
 
 // The rows of one team in one match or bye all have the same key.
-pub data LineupKey { week: Week, team: Size, opponent: Size? }
+data LineupKey { week: Week, team: Size, opponent: Size? }
 
-pub fn ScoreRow.lineup_key(self) -> LineupKey {
+fn ScoreRow.lineup_key(self) -> LineupKey {
   LineupKey { week: @week, team: @team, opponent: @opponent }
 }
 
@@ -129,10 +143,17 @@ fn Lineups.of(rows: [ScoreRow]) -> Lineups {
   lineups
 }
 
-// Returns the matches that have been bowled, in the order of `matchups`.
-pub fn gather(rows: [ScoreRow], rules: Rules, matchups: [Matchup]) -> List<Match> {
+// Returns the matches that have been bowled, in the order of `matchups`. Of several mistakes, it
+// fails with the first repeated row, or else the first matchup with a wrong size or a gap, or else
+// the first placeholder, or else the first borrowed absentee.
+pub fn gather(
+  rows: [ScoreRow],
+  rules: Rules,
+  bowlers: [Bowler],
+  matchups: [Matchup],
+) -> List<Match> {
   proved require every row in rows { is_scheduled(row, matchups) }
-  claim succeeds == is_acceptable(rows, rules, matchups)
+  claim succeeds == is_acceptable(rows, rules, bowlers, matchups)
   claim if succeeds { are_matches_of(result, rows, matchups) }
 
   // No row is dropped, and no match is decided with a team that's short or too large.
@@ -146,6 +167,13 @@ pub fn gather(rows: [ScoreRow], rules: Rules, matchups: [Matchup]) -> List<Match
     every played in result {
       played.home.lines.size == rules.bowlers_per_team
         and (played.away is none or away_lines(played).size == rules.bowlers_per_team)
+    }
+  }
+
+  // No team is scored as having bowled a match in which it didn't knock down a pin.
+  claim if succeeds {
+    every played in result {
+      bowled_or_stayed_home(played.home.lines) and bowled_or_stayed_home(away_lines(played))
     }
   }
 
@@ -172,10 +200,20 @@ pub fn gather(rows: [ScoreRow], rules: Rules, matchups: [Matchup]) -> List<Match
     }
   }
 
+  check_placeholders(rows, lineups)
+  check_absentees(rows, bowlers)
+
   prove every row in rows {
     any played in matches { counts_in(row, played) }
   } by {
     a_scheduled_row_counts(row, matches, rows, matchups)
+  }
+
+  prove every played in matches {
+    bowled_or_stayed_home(played.home.lines) and bowled_or_stayed_home(away_lines(played))
+  } by {
+    no_lineup_is_all_zeros(rows, played.week, played.home.team, played.away?.team)
+    no_lineup_is_all_zeros(rows, played.week, played.away?.team, played.home.team)
   }
 
   matches

@@ -1,7 +1,5 @@
 // Finds rows of the scores that fit their matches, but can't be what happened at the lanes.
-import ./bowler { Bowler, Week }
-import ./score_rows { LineupKey, ScoreRow, lines_of }
-import ./season { Line }
+part of score_rows
 
 // The spec's terms, for claims.
 spec fn are_teammates(one: ScoreRow, other: ScoreRow) -> Bool {
@@ -9,7 +7,7 @@ spec fn are_teammates(one: ScoreRow, other: ScoreRow) -> Bool {
 }
 
 // The row has a score, but nobody on its team knocked down a pin in that match.
-pub spec fn is_placeholder(row: ScoreRow, rows: [ScoreRow]) -> Bool {
+spec fn is_placeholder(row: ScoreRow, rows: [ScoreRow]) -> Bool {
   (any game in row.line.games { game is :bowled(_) }) and every other in rows {
     if are_teammates(row, other) {
       every game in other.line.games { game is :absent | :bowled(0) }
@@ -18,7 +16,7 @@ pub spec fn is_placeholder(row: ScoreRow, rows: [ScoreRow]) -> Bool {
 }
 
 // The row is all absences, for another team's bowler who has a score for that team in that week.
-pub spec fn is_borrowed_absentee(row: ScoreRow, rows: [ScoreRow], bowlers: [Bowler]) -> Bool {
+spec fn is_borrowed_absentee(row: ScoreRow, rows: [ScoreRow], bowlers: [Bowler]) -> Bool {
   (every game in row.line.games { game is :absent }) and any other in rows {
     other.week == row.week
       and other.line.bowler == row.line.bowler
@@ -28,7 +26,7 @@ pub spec fn is_borrowed_absentee(row: ScoreRow, rows: [ScoreRow], bowlers: [Bowl
   }
 }
 
-pub spec fn has_slip(rows: [ScoreRow], bowlers: [Bowler]) -> Bool {
+spec fn has_slip(rows: [ScoreRow], bowlers: [Bowler]) -> Bool {
   any row in rows {
     is_placeholder(row, rows) or is_borrowed_absentee(row, rows, bowlers)
   }
@@ -43,7 +41,7 @@ pub spec fn bowled_or_stayed_home(lines: [Line]) -> Bool {
     }
 }
 
-pub proof fn no_lineup_is_all_zeros(rows: [ScoreRow], week: Int, team: Size?, opponent: Size?) {
+proof fn no_lineup_is_all_zeros(rows: [ScoreRow], week: Int, team: Size?, opponent: Size?) {
   require every row in rows { not is_placeholder(row, rows) }
   claim bowled_or_stayed_home(lines_of(rows, week, team, opponent))
 
@@ -55,51 +53,49 @@ pub proof fn no_lineup_is_all_zeros(rows: [ScoreRow], week: Int, team: Size?, op
 
 fn has_score(row: ScoreRow) -> Bool { row.line.games.any(game => game is :bowled(_)) }
 
-fn has_pins(row: ScoreRow) -> Bool {
-  row.line.games.any(game => game is :bowled(pins) and pins > 0)
-}
+fn has_pins(line: Line) -> Bool { line.games.any(game => game is :bowled(pins) and pins > 0) }
 
-pub fn first_placeholder(rows: [ScoreRow]) -> ScoreRow? {
-  claim if result is some(row) {
-    rows.has(row) and is_placeholder(row, rows)
-  } else {
-    every row in rows { not is_placeholder(row, rows) }
-  }
+fn check_placeholders(rows: [ScoreRow], lineups: Lineups) {
+  proved require lineups.holds(rows)
+  claim fails == any row in rows { is_placeholder(row, rows) }
+  claim if fails Mistake.placeholder(row) { rows.has(row) and is_placeholder(row, rows) }
 
-  with_pins = lineups_with_pins(rows)
-  rows.first_where(row => has_score(row) and not with_pins.has(row.lineup_key()))
-}
-
-fn lineups_with_pins(rows: [ScoreRow]) -> Set<LineupKey> {
-  claim every key: LineupKey {
-    result.has(key) == any row in rows { key == row.lineup_key() and has_pins(row) }
-  }
-
-  var lineups = Set<LineupKey>()
+  with_pins = lineups.with_pins()
   for row in rows {
-    if has_pins(row) { lineups.add(row.lineup_key()) }
+    if has_score(row) and not with_pins.has(row.lineup_key()) { fail Mistake.placeholder(row) }
   }
-
-  lineups
 }
 
-pub fn first_borrowed_absentee(rows: [ScoreRow], bowlers: [Bowler]) -> ScoreRow? {
-  claim if result is some(row) {
-    rows.has(row) and is_borrowed_absentee(row, rows, bowlers)
-  } else {
-    every row in rows { not is_borrowed_absentee(row, rows, bowlers) }
+// The lineups in which someone knocked down a pin.
+fn Lineups.with_pins(self) -> Set<LineupKey> {
+  claim every key: LineupKey {
+    result.has(key) == any line in (@lines.get(key) else []) { has_pins(line) }
+  }
+
+  var keys = Set<LineupKey>()
+  for key, lines in @lines {
+    if lines.any(line => has_pins(line)) { keys.add(key) }
+  }
+
+  keys
+}
+
+fn check_absentees(rows: [ScoreRow], bowlers: [Bowler]) {
+  claim fails == any row in rows { is_borrowed_absentee(row, rows, bowlers) }
+  claim if fails Mistake.borrowed_absentee(row, own_team) {
+    rows.has(row)
+      and is_borrowed_absentee(row, rows, bowlers)
+      and bowlers.get(row.line.bowler)?.team == own_team
   }
 
   busy = bowling_for_own_team(rows, bowlers)
-  rows.first_where(
-    row => not has_score(row)
-      and not is_for_own_team(row, bowlers)
-      and busy.has((row.week, row.line.bowler))
-  )
-}
-
-fn is_for_own_team(row: ScoreRow, bowlers: [Bowler]) -> Bool {
-  bowlers[row.line.bowler].team == row.team
+  for row in rows {
+    if has_score(row) { continue }
+    own_team = bowlers[row.line.bowler].team else continue
+    if own_team != row.team and busy.has((row.week, row.line.bowler)) {
+      fail Mistake.borrowed_absentee(row, own_team)
+    }
+  }
 }
 
 // By week and bowler.
@@ -114,7 +110,9 @@ fn bowling_for_own_team(rows: [ScoreRow], bowlers: [Bowler]) -> Set<(Week, Size)
 
   var busy = Set<(Week, Size)>()
   for row in rows {
-    if has_score(row) and is_for_own_team(row, bowlers) { busy.add((row.week, row.line.bowler)) }
+    if has_score(row) and bowlers[row.line.bowler].team == row.team {
+      busy.add((row.week, row.line.bowler))
+    }
   }
 
   busy

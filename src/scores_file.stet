@@ -4,8 +4,9 @@ import ./bowler { Game, Week }
 import ./league_rules { Rules }
 import ./matchups_file { Matchup, Schedule }
 import ./roster_file { Roster, no_such_team }
-import ./score_rows { Mistake, ScoreRow, are_matches_of, is_acceptable, is_scheduled }
-import ./score_slips { bowled_or_stayed_home, has_slip }
+import ./score_rows {
+  Mistake, ScoreRow, are_matches_of, bowled_or_stayed_home, is_acceptable, is_scheduled,
+}
 import ./season { Line, Match, away_lines }
 import ./sheet { Problem, Row, Sheet }
 
@@ -15,7 +16,7 @@ pub const name = "scores.csv"
 pub fn read(text: Str, rules: Rules, roster: Roster, matchups: [Matchup]) -> List<Match> {
   claim if succeeds { read_rows(text, rules, roster, matchups) succeeds }
   claim if read_rows(text, rules, roster, matchups) returns rows {
-    if is_acceptable(rows, rules, matchups) and not has_slip(rows, roster.bowlers) {
+    if is_acceptable(rows, rules, roster.bowlers, matchups) {
       succeeds and are_matches_of(result, rows, matchups)
     } else {
       fails
@@ -30,23 +31,9 @@ pub fn read(text: Str, rules: Rules, roster: Roster, matchups: [Matchup]) -> Lis
   }
 
   rows = read_rows(text, rules, roster, matchups)
-  matches = score_rows.gather(rows, rules, matchups) catch mistake {
+  score_rows.gather(rows, rules, roster.bowlers, matchups) catch mistake {
     fail explain(mistake, rules, roster)
   }
-
-  if score_slips.first_placeholder(rows) is some(row) { fail explain_placeholder(row, roster) }
-  if score_slips.first_borrowed_absentee(rows, roster.bowlers) is some(row) {
-    fail explain_absentee(row, roster)
-  }
-
-  prove every played in matches {
-    bowled_or_stayed_home(played.home.lines) and bowled_or_stayed_home(away_lines(played))
-  } by {
-    score_slips.no_lineup_is_all_zeros(rows, played.week, played.home.team, played.away?.team)
-    score_slips.no_lineup_is_all_zeros(rows, played.week, played.away?.team, played.home.team)
-  }
-
-  matches
 }
 
 fn read_rows(text: Str, rules: Rules, roster: Roster, matchups: [Matchup]) -> List<ScoreRow> {
@@ -92,23 +79,18 @@ fn explain(mistake: Mistake, rules: Rules, roster: Roster) -> Problem {
         + "If it was postponed, move it to a later week in {matchups_file.name}"
       Problem { file: name, line: none, message }
     }
+    :placeholder(row) => {
+      kind = if row.opponent is none { "bye" } else { "match" }
+      message = "every score for {roster.teams[row.team]} in this {kind} of week {row.week} is 0. "
+        + "Enter A for an absence, or leave out a match that isn't bowled yet"
+      Problem { file: name, line: row.line_number, message }
+    }
+    :borrowed_absentee(row, own_team) => {
+      message = "{roster.bowlers[row.line.bowler].name} bowled for their own team, "
+        + "{roster.teams[own_team]}, in week {row.week}, so they can't be another team's absentee"
+      Problem { file: name, line: row.line_number, message }
+    }
   }
-}
-
-fn explain_placeholder(row: ScoreRow, roster: Roster) -> Problem {
-  kind = if row.opponent is none { "bye" } else { "match" }
-  message = "every score for {roster.teams[row.team]} in this {kind} of week {row.week} is 0. "
-    + "Enter A for an absence, or leave out a match that isn't bowled yet"
-  Problem { file: name, line: row.line_number, message }
-}
-
-fn explain_absentee(row: ScoreRow, roster: Roster) -> Problem {
-  member = roster.bowlers[row.line.bowler]
-  own_team = member.team else panic("a borrowed absentee has a team")
-  message =
-    "{member.name} bowled for their own team, {roster.teams[own_team]}, in week {row.week}, "
-      + "so they can't be another team's absentee"
-  Problem { file: name, line: row.line_number, message }
 }
 
 const number_marks = ascii_set("#+-.:()")
