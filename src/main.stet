@@ -5,7 +5,7 @@ import cli
 import io
 import system
 import ./bowler { Week }
-import ./links
+import ./links { LinkOut }
 import ./matchups_file
 import ./report
 import ./roster_file
@@ -22,18 +22,11 @@ data Options {
 
 Options is cli.Cli { folder as "FOLDER", week as "-w --week N" }
 
-type LinkOut { file: Text }
-
 fn read_file(folder: Path, name: Str) -> Text {
-  destination = links.destination(folder, name)
-  if destination is :outside { fail LinkOut { file: name } }
-  io.read_text("{folder}/{name}") catch e {
-    if e.reason is :not_utf8 {
-      fail Problem { file: name, line: none, message: "this isn't UTF-8, so save it as CSV UTF-8" }
-    }
-
-    if e.reason is :denied and destination is :same_name { fail LinkOut { file: name } }
-    fail e
+  links.read(folder, name).into_text() else fail Problem {
+    file: name,
+    line: none,
+    message: "this isn't UTF-8, so save it as CSV UTF-8",
   }
 }
 
