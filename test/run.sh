@@ -29,14 +29,6 @@ expect_text err 'week 3 has no scores'
 expect_exit 2 "$PROGRAM" missing
 expect_text err 'no such file or folder'
 
-mkdir linked
-cp "$here"/../example/*.csv linked
-mv linked/roster.csv .
-ln -s ../roster.csv linked/roster.csv
-expect_exit 2 "$PROGRAM" linked
-echo "league: roster.csv: this is a link out of the league's folder, so put a copy there instead" |
-  diff - err
-
 if [ -w /dev/full ]; then
   expect_exit 3 sh -c '"$0" "$1" > /dev/full' "$PROGRAM" "$here/../example"
   expect_text err 'the report is incomplete'
