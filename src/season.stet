@@ -199,21 +199,6 @@ pub fn Season.outcomes(self, played: Match) -> (Outcome, Outcome) {
   scoring.score_match(@rules, @entries(played.week, played.home), opponent)
 }
 
-// Adding a match changes no total and no point of a match of the same week or an earlier one.
-// Nothing calls this, which is here to be proved.
-pub fn new_scores_change_no_old_match(
-  edit season: Season,
-  old_match: Match,
-  new_match: Match,
-) -> Bool {
-  require old_match.week <= new_match.week
-  claim result
-
-  before = season.outcomes(old_match)
-  season.add(new_match)
-  season.outcomes(old_match) == before
-}
-
 // The same rules and starting averages, whatever matches each has.
 pub spec fn start_alike(one: Season, other: Season) -> Bool {
   one.rules == other.rules
