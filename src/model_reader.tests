@@ -171,7 +171,7 @@ fn read_card(row: Cells, league: League) -> Card? {
   Card { week, team, opponent, bowler, games }
 }
 
-fn is_in_order(league: League, fixture: Fixture) -> Bool {
+fn has_right_cards(league: League, fixture: Fixture) -> Bool {
   cards = league.cards.filter(card => fixture.has(card))
   teams = [fixture.home, fixture.away].filter(side => league.teams().has(side))
   sizes = teams.map(team => cards.count(card => card.team == team))
@@ -199,7 +199,7 @@ pub fn read(rules: [u8], roster: [u8], matchups: [u8], scores: [u8]) -> League? 
 
   for row in sheet.rows { league.cards.push(try read_card(row, league)) }
 
-  is_sound = league.fixtures.all(fixture => is_in_order(league, fixture))
+  is_sound = league.fixtures.all(fixture => has_right_cards(league, fixture))
     and not league.has_gap()
     and not league.cards.any(card => league.is_slip(card))
   if is_sound { league } else { none }

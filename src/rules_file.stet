@@ -1,7 +1,7 @@
 // Reads the league's rules, which have a row each. All are required, since leagues differ on all,
 // except that a league may leave out the tiebreak, and both of the rules for forfeits.
 import ./league_rules { Count, ForfeitRules, Hundredths, Percentage, PointValue, Rules, Tiebreak }
-import ./sheet { Row, Sheet, heading_key }
+import ./sheet { Row, Sheet, loose_key }
 
 pub const name = "rules.csv"
 
@@ -49,8 +49,8 @@ pub fn read(text: Str) -> Rules {
 }
 
 fn rule_of(row: Row) -> Rule {
-  key = heading_key(row.text("rule"))
-  Rule.all.first_where(rule => heading_key(rule.title) == key)
+  key = loose_key(row.text("rule"))
+  Rule.all.first_where(rule => loose_key(rule.title) == key)
     else fail row.bad_cell("rule", "one of these: {Rule.all.map(rule => rule.title).join(", ")}")
 }
 
@@ -88,7 +88,7 @@ fn legal_lineup(row: Row, bowlers_per_team: Count) -> Count {
 }
 
 fn tiebreak(row: Row) -> Tiebreak {
-  key = heading_key(row.get("value") else "")
-  Tiebreak.all.first_where(each => heading_key(each.title) == key)
+  key = loose_key(row.get("value") else "")
+  Tiebreak.all.first_where(each => loose_key(each.title) == key)
     else fail row.bad_cell("value", Tiebreak.all.map(each => "\"{each.title}\"").join(" or "))
 }

@@ -43,7 +43,7 @@ spec fn has_repeat(rows: [ScoreRow]) -> Bool {
 }
 
 // Each team is all there, or else the match is still to come and no later week has begun.
-spec fn is_in_order(rows: [ScoreRow], rules: Rules, matchup: Matchup) -> Bool {
+spec fn is_complete_or_to_come(rows: [ScoreRow], rules: Rules, matchup: Matchup) -> Bool {
   if is_bowled(rows, matchup) {
     lines_of(rows, matchup.week, matchup.home, matchup.away).size == rules.bowlers_per_team
       and (matchup.away is none
@@ -54,7 +54,8 @@ spec fn is_in_order(rows: [ScoreRow], rules: Rules, matchup: Matchup) -> Bool {
 }
 
 spec fn fills_its_matches(rows: [ScoreRow], rules: Rules, matchups: [Matchup]) -> Bool {
-  not has_repeat(rows) and every matchup in matchups { is_in_order(rows, rules, matchup) }
+  not has_repeat(rows)
+    and every matchup in matchups { is_complete_or_to_come(rows, rules, matchup) }
 }
 
 pub spec fn is_acceptable(
@@ -182,7 +183,7 @@ pub fn gather(
 
   var matches = List<Match>()
   for at, matchup in matchups {
-    invariant every done in matchups[..at] { is_in_order(rows, rules, done) }
+    invariant every done in matchups[..at] { is_complete_or_to_come(rows, rules, done) }
     invariant are_matches_of(matches, rows, matchups[..at])
 
     home = lineups.get(matchup.week, matchup.home, matchup.away)

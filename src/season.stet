@@ -54,7 +54,7 @@ pub spec fn away_lines(played: Match) -> [Line] {
 
 // The spec's terms, for claims: how many games a bowler really bowled in these lines, and their
 // pins.
-spec fn games_by(bowler: Int, lines: [Line]) -> Int {
+spec fn games_bowled_by(bowler: Int, lines: [Line]) -> Int {
   lines.sum(line => if line.bowler == bowler {
     line.games.count(game => game is :bowled(_))
   } else {
@@ -66,14 +66,14 @@ spec fn pins_of(game: Game) -> Int {
   if game is :bowled(pins) { pins } else { 0 }
 }
 
-spec fn pins_by(bowler: Int, lines: [Line]) -> Int {
+spec fn pins_bowled_by(bowler: Int, lines: [Line]) -> Int {
   lines.sum(line => if line.bowler == bowler { line.games.sum(game => pins_of(game)) } else { 0 })
 }
 
 // The same, in the matches of the weeks up to and including `week`.
 spec fn games_through(bowler: Int, matches: [Match], week: Int) -> Int {
   matches.sum(played => if played.week <= week {
-    games_by(bowler, played.home.lines) + games_by(bowler, away_lines(played))
+    games_bowled_by(bowler, played.home.lines) + games_bowled_by(bowler, away_lines(played))
   } else {
     0
   })
@@ -81,7 +81,7 @@ spec fn games_through(bowler: Int, matches: [Match], week: Int) -> Int {
 
 spec fn pins_through(bowler: Int, matches: [Match], week: Int) -> Int {
   matches.sum(played => if played.week <= week {
-    pins_by(bowler, played.home.lines) + pins_by(bowler, away_lines(played))
+    pins_bowled_by(bowler, played.home.lines) + pins_bowled_by(bowler, away_lines(played))
   } else {
     0
   })
@@ -112,7 +112,7 @@ fn record_games(edit bowler: Bowler, week: Week, games: [Game]) {
 fn record_lines(edit bowlers: List<Bowler>, week: Week, lines: [Line]) {
   claim bowlers.size == (old bowlers).size
   claim every at, after in bowlers {
-    gained((old bowlers)[at], after, week, games_by(at, lines), pins_by(at, lines))
+    gained((old bowlers)[at], after, week, games_bowled_by(at, lines), pins_bowled_by(at, lines))
   }
 
   for line in lines { record_games(edit bowlers[line.bowler], week, line.games) }
@@ -130,8 +130,8 @@ pub fn Season.add(edit self, played: Match) {
       (old @bowlers)[at],
       after,
       played.week,
-      games_by(at, played.home.lines) + games_by(at, away_lines(played)),
-      pins_by(at, played.home.lines) + pins_by(at, away_lines(played)),
+      games_bowled_by(at, played.home.lines) + games_bowled_by(at, away_lines(played)),
+      pins_bowled_by(at, played.home.lines) + pins_bowled_by(at, away_lines(played)),
     )
   }
 

@@ -16,10 +16,11 @@ type Column = keyed(Text) | ignored | no_heading
 
 pub type Sheet { file: Text, columns: List<Column> = [], pub readonly rows: List<Row> = [] }
 
-// So that "Game 1", "game_1" and "game1" are the same heading, even if it's wrapped in its cell.
-pub fn heading_key(heading: Str) -> Text {
+// Headings, rule names and the tiebreak's value are matched by this key. So "Game 1", "game_1" and
+// "game1" are the same, even if the words are wrapped in their cell.
+pub fn loose_key(words: Str) -> Text {
   var key = ""
-  for c in heading.chars {
+  for c in words.chars {
     if not c.is_space() and c != '_' { key.push_char(c.lower_ascii()) }
   }
 
@@ -36,7 +37,7 @@ pub fn read(
   required: [Str],
   is_also_read: fn(Str) -> Bool = no_others,
 ) -> Sheet {
-  required_keys = required.map(heading => heading_key(heading))
+  required_keys = required.map(heading => loose_key(heading))
   var reader = csv.reader(text, ',')
   var sheet = Sheet { file }
   while reader.next() catch e {
@@ -67,7 +68,7 @@ fn may_hide_rows(cell: Str) -> Bool { cell.has(',') and (cell.has('\n') or cell.
 
 fn Sheet.set_columns(edit self, headings: [Text], is_read: fn(Str) -> Bool) {
   for heading in headings {
-    key = heading_key(heading)
+    key = loose_key(heading)
     if @columns.has(:keyed(key)) { fail @problem("two columns are headed \"{heading}\"") }
     @columns.push(
       if key.is_empty() { :no_heading } else if is_read(key) { :keyed(key) } else { :ignored }
@@ -95,7 +96,7 @@ pub fn Sheet.keys(self) -> List<Text> {
 }
 
 pub fn Sheet.require_column(self, heading: Str) {
-  if not @columns.has(:keyed(heading_key(heading))) {
+  if not @columns.has(:keyed(loose_key(heading))) {
     fail @problem("no column is headed \"{heading}\"")
   }
 }
@@ -105,7 +106,7 @@ pub fn Sheet.problem(self, message: Str) -> Problem { Problem { file: @file, lin
 pub fn Row.problem(self, message: Str) -> Problem { Problem { file: @file, line: @line, message } }
 
 // Returns none if the cell is blank.
-pub fn Row.get(self, heading: Str) -> Str? { @cells.get(heading_key(heading)) }
+pub fn Row.get(self, heading: Str) -> Str? { @cells.get(loose_key(heading)) }
 
 pub fn Row.text(self, heading: Str) -> Str {
   @get(heading) else fail @problem("the {heading} column is blank")

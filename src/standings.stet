@@ -126,7 +126,7 @@ spec fn lost_by(season: Season, matches: [Match], team: Int, week: Int) -> Int {
   )
 }
 
-spec fn pins_by(season: Season, matches: [Match], team: Int, week: Int) -> Int {
+spec fn pins_with_handicap_by(season: Season, matches: [Match], team: Int, week: Int) -> Int {
   matches.sum(
     played => part_of(
       played,
@@ -138,7 +138,7 @@ spec fn pins_by(season: Season, matches: [Match], team: Int, week: Int) -> Int {
   )
 }
 
-spec fn scratch_by(season: Season, matches: [Match], team: Int, week: Int) -> Int {
+spec fn scratch_pins_by(season: Season, matches: [Match], team: Int, week: Int) -> Int {
   matches.sum(
     played => part_of(
       played,
@@ -178,8 +178,8 @@ pub fn standings_after(season: Season, week: Int) -> Standings {
   claim every row in result.rows {
     row.won.units == won_by(season, season.matches, row.team, week)
       and row.lost.units == lost_by(season, season.matches, row.team, week)
-      and row.pins == pins_by(season, season.matches, row.team, week)
-      and row.scratch_pins == scratch_by(season, season.matches, row.team, week)
+      and row.pins == pins_with_handicap_by(season, season.matches, row.team, week)
+      and row.scratch_pins == scratch_pins_by(season, season.matches, row.team, week)
   }
 
   claim result.unearned.units == unearned_in(season, season.matches, week)
@@ -210,12 +210,12 @@ pub fn standings_after(season: Season, week: Int) -> Standings {
 
     invariant every team: Size {
       results.sum(each => if each.team == team { each.pins } else { 0 })
-        == pins_by(season, season.matches[..at], team, week)
+        == pins_with_handicap_by(season, season.matches[..at], team, week)
     }
 
     invariant every team: Size {
       results.sum(each => if each.team == team { each.scratch_pins } else { 0 })
-        == scratch_by(season, season.matches[..at], team, week)
+        == scratch_pins_by(season, season.matches[..at], team, week)
     }
 
     invariant unearned.units == unearned_in(season, season.matches[..at], week)
