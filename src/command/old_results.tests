@@ -87,3 +87,12 @@ test "later weeks' matchups and new bowlers change no old match" (terms: Terms, 
     for old_match in old_matches { expect matches.has(old_match) }
   })
 }
+
+// README.md warns of this.
+test "bringing a starting average up to date does change an old result" with scenarios {
+  with_league(example, () => {
+    expect run_command("l --week 1").stdout.contains("MATCH: Alley Cats 6, Pin Pals 1\n")
+    write_file("l/roster.csv", example.roster.replace("Ann Lee,165", "Ann Lee,169"))
+    expect run_command("l --week 1").stdout.contains("MATCH: Alley Cats 1, Pin Pals 6\n")
+  })
+}

@@ -120,6 +120,21 @@ test "an absentee who bowled that week for the team that they've since joined is
   })
 }
 
+// This is README.md's way round that refusal.
+test "a made-up bowler with the same average keeps that absentee's result" with scenarios {
+  with_league(example, () => {
+    scores = example.scores.replace("Tom Okafor,149", "Ken Ito,149")
+    write_file("l/scores.csv", scores.replace("Sam Reed,166,152,171", "Ken Ito,A,A,A"))
+    before = run_command("l").stdout
+    expect before.contains("  Ken Ito    179   27    a169")
+
+    moved = example.roster.replace("Spare Parts,Ken", "Split Ends,Ken")
+    write_file("l/roster.csv", moved + ",Absent Ken,179\n")
+    write_file("l/scores.csv", scores.replace("Sam Reed,166,152,171", "Absent Ken,A,A,A"))
+    expect run_command("l").stdout.cut_text("MATCH").0 == before.cut_text("MATCH").0
+  })
+}
+
 test "anyone may be an absentee, unless they bowled for their own team that week" (
   terms: Terms,
   seed: u64,
