@@ -87,28 +87,26 @@ With `tiebreak,scratch pins` in rules.csv, teams are ranked by points won, then 
 A team's scratch pins are those that were bowled for it in its matches and byes so far, with no handicap. A substitute's go to the team that they bowled for. An `A` adds nothing, and nor does a game that the team forfeited.
 
 ## What's proved, and what's only tested
-The calculations below are proved for any league, in runs that don't crash. Reading the files and printing the results are only tested. A bye counts as a match here, with rows for just one team.
-- **Old matches stay as they were.** If rows are added anywhere in scores.csv, and it's accepted both before and after, each old match has the same lineups, totals, forfeits, targets and points. This supposes that the rules, the roster and the matchups are unchanged.
-- **Missing or repeated rows are refused:** a bowler who's in a match twice, a team with too few or too many rows in a match that has any, or a match with no scores though a later week has some.
-- **Zeros that hold a place are refused,** so no team is scored as having bowled a match in which it didn't knock down a pin.
-- **Another team's bowler is refused as an absentee,** if they have a score for their own team that week.
-- **Otherwise the rows that were read are accepted,** and each counts once, in its own match.
-- **A team with no matchup and too few bowlers** is never in a report, once there are any matchups. That check refuses no other team.
-- **An average** is the bowler's pins over their games in the season's matches of earlier weeks, with the fraction dropped, or their starting average if there are none. Absences enter no average.
-- **A handicap** is the percentage of that average's shortfall, with the fraction dropped. A lower average never gets a smaller one.
-- **A team's total** is its scores, absentee scores and handicaps. If neither team forfeits a game or a series, the higher total takes its points, and a tie halves them.
-- **Forfeits and targets** follow the rules above. A team never gets a point, a pin or a scratch pin from a game that it forfeited, and in a league with forfeits, a team that's all absent gets nothing.
-- **Unearned points** are just those of the games and series that both teams forfeited, or in which a target was missed. A league without a legal lineup and a target margin has none.
-- **The standings** list every team once, with the points won, points lost, pins and scratch pins of all its matches up to the chosen week. They're in order of points won and then pins, highest first. Under `scratch pins`, the order is by points won, then scratch pins, and then pins. The points won and the unearned points add up to all that those matches had at stake.
-- **Scratch pins** are just what a team's lineup bowled in the games that it didn't forfeit, and never exceed its pins in a match. Under `scratch pins`, of two teams that are level on points, the one with more is listed first. Numbering the places by that tiebreak gives it the better place too.
-- **The tiebreak** changes no team's points or pins, and no average or handicap, given the same matches and starting averages.
-- **The code that prints the report** is given all the accepted matches, with the rules, starting averages and matchups that were read. A matchup is never given the result of another week or other teams.
+The calculations are proved for every league, in runs that don't crash. Reading the files and printing the report are only tested. A bye counts as a match here.
 
-These are only tested:
-- **Reading the files:** the CSV, the headings, the rules, looking up names, recognizing `BYE`, and telling which opponent a row is for. So is refusing a cell that's blank, can't be read or may hide other rows, and a row that fits no matchup. Each run checks that a game is from 0 to 300.
-- **Links:** telling one that leads out of the folder from one that doesn't.
-- **A growing league:** that old matches also stay as they were when bowlers, teams or later weeks' matchups are added.
-- **The Place column:** that the report numbers the places by the league's own tiebreak, the exact numbers, which teams share a place, and the order of those that do.
-- **Printing:** choosing the week and showing that week's standings and averages, finding each matchup's result, putting each number beside the right name, each bowler's series, the team's handicap row, the `F` and `-` marks, the layout, the messages and the exit codes.
+**These are proved:**
+- **Old matches stay as they were** when rows are added to scores.csv, if it's accepted before and after, and the other three files are unchanged.
+- **Rows that were read are refused for just these reasons:** a bowler is in a match twice, a team has the wrong number of rows in a match that has any, a match has no scores though a later week does, zeros hold a place, or an absentee bowled for their own team, as described above. Otherwise each row counts once, in its own match.
+- **A team with no matchup and too few bowlers is refused,** once there are matchups. That check refuses no other team.
+- **Averages and handicaps follow the rules.** A match uses each bowler's pins over their games in earlier weeks, or their starting average if there are none. Absences don't count, and the fraction is dropped from the average and again from the handicap.
+- **Totals, forfeits, targets, points and scratch pins follow the rules.** A forfeited game earns nothing. The points won and the unearned points add up to all that was at stake.
+- **The standings list every team once,** with its totals up to the chosen week, in order of points won and then the league's tiebreak. The tiebreak changes no points, pins, averages or handicaps.
+- **The report is made from what was read,** with all the accepted matches. No matchup is given another's result.
 
-The tests run the whole command against a plain model, under both tiebreaks, on drawn leagues that have substitutes, forfeits, byes, teams with no match or several in a week, partly scored weeks and decimals. They also enter those leagues' scores in batches, make slips in them, and add columns of the secretary's own. Ditto marks are tried on every two lines of the example's files. With a byte damaged in the files of either example, or of a league that uses scratch pins, the command has to refuse just what a plain reader does, and otherwise print the model's report. A typo that leaves a possible score can't be noticed.
+**These are only tested:**
+- The files are read correctly, including names, `BYE` and which match a row is for. Bad cells, stray quotes and links out of the folder are refused. A game's range of 0 to 300 is also checked on every run.
+- Old matches also stay as they were when bowlers, teams or later weeks' matchups are added.
+- The Place column has the right numbers, and teams that share a place are in the roster's order.
+- The report shows the right week, with each result found and each number beside the right name. Its layout, each bowler's series, the Handicap row, the messages and the exit codes are right.
+
+Nothing can notice a typo that leaves a possible score.
+
+## For programmers
+`stet prove --thorough` checks the proofs, and `stet test --thorough --scripts` runs the tests. [NOTES.md](NOTES.md) has the rules that a change has to keep.
+
+The command starts in src/main.stet, and a module's own tests are beside it. The tests in src/command/ run the whole command, with a file for each subject. Many of them compare it with a slow, plain model (src/model.tests), on random leagues and on damaged files. The scripts in test/ run the built program.
