@@ -74,11 +74,11 @@ Each of these exits with 1 and prints no report, whichever week is asked for.
 - **A cell with both a line break and a comma,** in any file, even in a heading or a column that's ignored. That's what two stray `"`, such as ditto marks, make of the rows between them. A cell may have either one without the other, so a `"` that ends one line and another in the first cell of the next aren't always noticed.
 
 ## Byes and forfeits
-These are only for a league that has a legal lineup and a target margin, such as [example-byes/](example-byes).
+These are only for a league that has a legal lineup and a target margin, such as [example-byes/](example-byes). In any other league, even a team that's all absent can win, and `BYE` is an ordinary name.
 
 - **A forfeited game** earns the team no points and no pins, and its total is shown as `F`. What was bowled in it still enters the averages. A team forfeits the series only if it forfeits every game. Enter a team that stays home with `A`s.
-- **A target** takes the place of an opponent that forfeits a game or the series. A game's target adds up each bowler's average less the margin (never below 0) and their handicap, absentees included. The series target is that times the games per match. Reaching a target earns all of its points, and falling short earns none.
-- **A bye** is a matchup with `BYE` as its team or its opponent, so no team can have that name. Enter the team's scores as usual, and it bowls against targets. A team may have one bye a week. If it has a match too, put `BYE` in the `opponent` column of the bye's rows.
+- **A target** takes the place of an opponent that forfeits a game or the series, unless the team forfeits it too. A game's target adds up each bowler's average less the margin (never below 0) and their handicap, absentees included. The series target is that times the games per match, even if the team forfeited some of them. Reaching a target earns all of its points, and falling short earns none.
+- **A bye** is a matchup with `BYE` as its team or its opponent, so no team can have that name. Enter the team's scores as usual, and it bowls against targets, as if its opponent had forfeited everything. A team may have one bye a week. If it has a match too, put `BYE` in the `opponent` column of the bye's rows.
 - **Unearned points** are those that nobody won, and the season's are shown under the standings. A team's Lost is all that it had at stake, less what it won.
 
 ## Scratch pins
