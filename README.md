@@ -96,7 +96,7 @@ The calculations are proved for every league, in runs that don't crash. Reading 
 - **Averages and handicaps follow the rules.** A match uses each bowler's pins over their games in earlier weeks, or their starting average if there are none. Absences don't count, and the fraction is dropped from the average and again from the handicap.
 - **Totals, forfeits, targets, points and scratch pins follow the rules.** A forfeited game earns nothing. The points won and the unearned points add up to all that was at stake.
 - **The standings list every team once,** with its totals up to the chosen week, in order of points won and then the league's tiebreak. The tiebreak changes no points, pins, averages or handicaps.
-- **The report is made from what was read,** with all the accepted matches. No matchup is given another's result.
+- **The code that prints the report is given what was read,** with all the accepted matches. No matchup is given another's result.
 
 **These are only tested:**
 - The files are read correctly, including names, `BYE` and which match a row is for. Bad cells, stray quotes and links out of the folder are refused. A game's range of 0 to 300 is also checked on every run.
